@@ -7,21 +7,22 @@ fn nearest(value: F64) -> Coordinate {
   value.round().to_int(0, 30_000) else panic("the shape is off the map")
 }
 
-// Walks a curve that closes as its parameter goes from 0 to tau, in steps of about 12.
+// Walks a curve that closes as its parameter goes from 0 to tau, in even steps of about 12.
 pub fn outline(position: fn(F64) -> (F64, F64)) -> List<Point> {
-  var points = List<Point>()
-  for i in 0..20_000 {
-    (x, y) = position(tau * F64(i) / 20_000.0)
-    point = Point { x: nearest(x), y: nearest(y) }
-    if points.last() is some(last)
-        and (point.is_within(12, last) or i > 10_000 and point.is_within(6, points[0])) {
-      continue
-    }
-
-    points.push(point)
+  samples = List.filled_by(20_001, i => position(tau * F64(i) / 20_000.0))
+  var walked: List<F64> = [0.0]
+  for i in 1..samples.size {
+    walked.push(
+      walked[i - 1] + (samples[i].0 - samples[i - 1].0).hypot(samples[i].1 - samples[i - 1].1)
+    )
   }
 
-  points
+  length = walked[samples.size - 1]
+  count = nearest(length / 12.0)
+  List.filled_by(count, i => {
+    (x, y) = samples[walked.partition_point(far => far < length * F64(i) / F64(count))]
+    Point { x: nearest(x), y: nearest(y) }
+  })
 }
 
 pub fn circle(radius: F64) -> List<Point> {

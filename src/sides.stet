@@ -1,0 +1,72 @@
+// Which side of the coast a point is on, and how often a route crosses it.
+part proofs/sides
+
+import ./coast { Coast }
+import ./geometry { Point, Segment }
+
+// Returns true if the step lies across the line that runs due east from the point.
+fn is_east_of(step: Segment, point: Point) -> Bool {
+  (step.from.y <= point.y < step.to.y and step.side_of(point) > 0)
+    or (step.to.y <= point.y < step.from.y and step.side_of(point) < 0)
+}
+
+// How many of the coast's first steps lie due east of the point.
+pub spec fn shores_east(coast: Coast, point: Point, steps: Int) -> Int {
+  claim result >= 0
+
+  if not (0 < steps <= coast.points.size) { return 0 }
+  shores_east(coast, point, steps - 1)
+    + if is_east_of(coast.step(steps - 1), point) { 1 } else { 0 }
+}
+
+// How many of the coast's first steps the leg crosses.
+pub spec fn shores_crossed(coast: Coast, leg: Segment, steps: Int) -> Int {
+  claim result >= 0
+
+  if not (0 < steps <= coast.points.size) { return 0 }
+  shores_crossed(coast, leg, steps - 1) + if leg.crosses(coast.step(steps - 1)) { 1 } else { 0 }
+}
+
+// This is the even-odd rule, by which an SVG viewer fills in the key's land.
+pub spec fn is_inside(coast: Coast, point: Point) -> Bool {
+  shores_east(coast, point, coast.points.size) % 2 == 1
+}
+
+pub fn is_land(coast: Coast, point: Point) -> Bool {
+  claim result == is_inside(coast, point)
+
+  var count = 0
+  for i in 0..coast.points.size {
+    invariant count == shores_east(coast, point, i)
+
+    if is_east_of(coast.step(i), point) { count += 1 }
+  }
+
+  count % 2 == 1
+}
+
+pub spec fn never_grazes(coast: Coast, leg: Segment, steps: Int) -> Bool {
+  steps <= coast.points.size
+    and every i in 0..steps { leg.crosses(coast.step(i)) or leg.misses(coast.step(i)) }
+}
+
+// Returns the steps of the coast that a leg crosses. Returns none if it only touches one, since
+// nobody could say whether that counts.
+pub fn crossed_steps(coast: Coast, leg: Segment) -> List<Segment>? {
+  claim (result is not none) == never_grazes(coast, leg, coast.points.size)
+  claim if result is some(steps) {
+    steps.size == shores_crossed(coast, leg, coast.points.size)
+      and (steps.size % 2 == 1) == (is_inside(coast, leg.from) != is_inside(coast, leg.to))
+  }
+
+  var crossed = List<Segment>()
+  for i in 0..coast.points.size {
+    invariant crossed.size == shores_crossed(coast, leg, i) and never_grazes(coast, leg, i)
+
+    step = coast.step(i)
+    if leg.crosses(step) { crossed.push(step) } else if not leg.misses(step) { return none }
+  }
+
+  proof counts_balance(coast, leg, coast.points.size)
+  crossed
+}
