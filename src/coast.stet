@@ -38,14 +38,14 @@ pub fn step_at(points: [Point], i: Int) -> Segment {
   Segment { from: points[i], to: points[next_index(points, i)] }
 }
 
-// The step is short, and the next one turns from it by 35 degrees at most.
+// The step is short, and the next one turns from it by 45 degrees at most.
 fn is_smooth_at(points: [Point], i: Int) -> Bool {
   step = step_at(points, i)
   next = step_at(points, next_index(points, i))
   along = step.dot(next)
   step.squared_length() <= max_step * max_step
     and along > 0
-    and i128(along) * along * 3 >= i128(step.squared_length()) * next.squared_length() * 2
+    and i128(along) * along * 2 >= i128(step.squared_length()) * next.squared_length()
 }
 
 // Two steps meet only if one follows the other, and two stretches of shore leave a gap.

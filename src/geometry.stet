@@ -9,6 +9,14 @@ pub type Distance = Int where 0 <= it <= 30_000
 pub data Point { x: Coordinate, y: Coordinate }
 pub data Segment { from: Point, to: Point }
 
+pub fn Point.nearest(x: F64, y: F64) -> Point {
+  Point { x: nearest_coordinate(x), y: nearest_coordinate(y) }
+}
+
+fn nearest_coordinate(value: F64) -> Coordinate {
+  value.round().to_int(0, 30_000) else panic("a point is off the largest map")
+}
+
 pub fn Point.squared_distance(self, other: Point) -> Int {
   (@x - other.x) * (@x - other.x) + (@y - other.y) * (@y - other.y)
 }

@@ -1,11 +1,7 @@
 // Hand-made curves for tests.
 import math { tau }
 import ./coast { Coast }
-import ./geometry { Coordinate, Point }
-
-fn nearest(value: F64) -> Coordinate {
-  value.round().to_int(0, 30_000) else panic("the shape is off the map")
-}
+import ./geometry { Point }
 
 // Walks a curve that closes as its parameter goes from 0 to tau, in even steps of about 12.
 pub fn outline(position: fn(F64) -> (F64, F64)) -> List<Point> {
@@ -18,10 +14,10 @@ pub fn outline(position: fn(F64) -> (F64, F64)) -> List<Point> {
   }
 
   length = walked[samples.size - 1]
-  count = nearest(length / 12.0)
+  count = (length / 12.0).round().to_int() else panic("the shape has no length")
   List.filled_by(count, i => {
     (x, y) = samples[walked.partition_point(far => far < length * F64(i) / F64(count))]
-    Point { x: nearest(x), y: nearest(y) }
+    Point.nearest(x, y)
   })
 }
 
