@@ -38,6 +38,11 @@ pub fn step_at(points: [Point], i: Int) -> Segment {
   Segment { from: points[i], to: points[next_index(points, i)] }
 }
 
+// The number of steps from one point to another, by the shorter way around.
+pub fn steps_apart(points: [Point], i: Int, j: Int) -> Int {
+  min((j - i).abs(), points.size - (j - i).abs())
+}
+
 // The step is short, and the next one turns from it by 45 degrees at most.
 fn is_smooth_at(points: [Point], i: Int) -> Bool {
   step = step_at(points, i)
@@ -50,9 +55,9 @@ fn is_smooth_at(points: [Point], i: Int) -> Bool {
 
 // Two steps meet only if one follows the other, and two stretches of shore leave a gap.
 fn are_clear(points: [Point], i: Int, j: Int) -> Bool {
-  steps_apart = min(j - i, points.size - (j - i))
-  (steps_apart <= 1 or step_at(points, i).misses(step_at(points, j)))
-    and (steps_apart <= stretch_steps or not points[i].is_within(min_gap, points[j]))
+  steps = steps_apart(points, i, j)
+  (steps <= 1 or step_at(points, i).misses(step_at(points, j)))
+    and (steps <= stretch_steps or not points[i].is_within(min_gap, points[j]))
 }
 
 // Returns none if the curve has a sharp corner, touches itself or leaves too narrow a gap.

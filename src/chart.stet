@@ -1,0 +1,169 @@
+// The ways that a reader could move about the map: waypoints in the middle of each channel and in
+// the open sea, and straight links between them along which the shores are easy to count.
+import graph
+import ./coast { Coast, max_step }
+import ./geometry { Distance, Point, Segment }
+import ./grid { Grid }
+
+const sample_spacing = 10
+const waypoint_spacing = 75
+const min_waypoint_room = 40
+const ample_room = 80
+const max_link_length = 330
+
+// A link only comes this near to the shore where it crosses it, give or take a few of the shore's
+// steps.
+const near_miss = 26
+const crossing_steps = 3
+
+// These are added to a link's length, so that routes have few bends and no needless crossings.
+const bend_cost = 40
+const crossing_cost = 15
+
+// `room` is the distance to the nearest shore, up to `ample_room`.
+pub data Waypoint { spot: Point, room: Int }
+
+// `from` and `to` are the numbers of waypoints, and the link can be followed either way.
+type Link { from: Int, to: Int, cost: u32, is_open: Bool = true }
+
+// The ship is waypoint 0.
+pub type Chart { pub readonly waypoints: List<Waypoint>, links: List<Link>, network: graph.Network }
+
+pub fn Chart.new(shore: Coast, width: Int, ship: Point) -> Chart {
+  shore_grid = Grid.of(shore.points)
+  waypoints = find_waypoints(shore, shore_grid, width, ship)
+  spots = waypoints.map(waypoint => waypoint.spot)
+  spot_grid = Grid.of(spots)
+
+  var links = List<Link>()
+  for from, spot in spots {
+    spot_grid.each_near(spot, spot, max_link_length, to => {
+      if to <= from or not spot.is_within(max_link_length, spots[to]) { return }
+      leg = Segment { from: spot, to: spots[to] }
+      crossings = plain_crossings(shore, shore_grid, leg) else return
+      cost = leg.squared_length().isqrt() + bend_cost + crossing_cost * crossings
+      links.push(Link { from, to, cost: u32(cost) })
+    })
+  }
+
+  network = graph.Network.undirected(spots.size, links.map(link => (link.from, link.to)))
+    else panic("even the largest map has only a few million links")
+  Chart { waypoints, links, network }
+}
+
+// Takes the roomiest spots first, which are the ones in the middle of a channel.
+fn find_waypoints(shore: Coast, shore_grid: Grid, width: Int, ship: Point) -> List<Waypoint> {
+  var candidates = List<Waypoint>()
+  for y in min_waypoint_room..=width - min_waypoint_room by sample_spacing {
+    for x in min_waypoint_room..=width - min_waypoint_room by sample_spacing {
+      waypoint = waypoint_at(shore, shore_grid, Point { x, y })
+      if waypoint.room >= min_waypoint_room { candidates.push(waypoint) }
+    }
+  }
+
+  candidates.sort_by_int(candidate => -candidate.room)
+  candidates.insert(0, waypoint_at(shore, shore_grid, ship))
+
+  grid = Grid.of(candidates.map(candidate => candidate.spot))
+  var is_crowded = List.filled(candidates.size, false), chosen = List<Waypoint>()
+  for i, candidate in candidates {
+    if is_crowded[i] { continue }
+    chosen.push(candidate)
+    grid.each_near(candidate.spot, candidate.spot, waypoint_spacing, other => {
+      if candidate.spot.is_within(waypoint_spacing, candidates[other].spot) {
+        is_crowded[other] = true
+      }
+    })
+  }
+
+  chosen
+}
+
+fn waypoint_at(shore: Coast, shore_grid: Grid, spot: Point) -> Waypoint {
+  var nearest = ample_room * ample_room
+  shore_grid.each_near(spot, spot, ample_room, i => {
+    nearest = min(nearest, spot.squared_distance(shore.points[i]))
+  })
+
+  Waypoint { spot, room: nearest.isqrt() }
+}
+
+// Returns how many shores the leg crosses, or none if a reader might be unsure, because it meets
+// one at a slant or only just misses one.
+fn plain_crossings(shore: Coast, shore_grid: Grid, leg: Segment) -> Int? {
+  var crossed = List<Int>(), near = List<Int>()
+  shore_grid.each_near(leg.from, leg.to, near_miss, i => {
+    if not leg.keeps_away(shore.points[i], near_miss) { near.push(i) }
+  })
+
+  // A step is shorter than a near miss, so any that meets the leg begins at one of those points.
+  prove max_step < near_miss
+  for i in near {
+    step = shore.step(i)
+    if leg.misses(step) { continue }
+    if not leg.crosses(step) or not is_steep(leg, step) { return none }
+    crossed.push(i)
+  }
+
+  is_plain =
+    near.all(i => crossed.any(at => coast.steps_apart(shore.points, i, at) <= crossing_steps))
+  if is_plain { crossed.size } else { none }
+}
+
+// Returns true if the two meet at 55 degrees or more.
+fn is_steep(leg: Segment, step: Segment) -> Bool {
+  along = leg.dot(step)
+  3 * along * along <= leg.squared_length() * step.squared_length()
+}
+
+// Closes the links that come within `distance` of `center`, unless they end exactly there. Returns
+// their numbers, for `reopen`.
+pub fn Chart.close_around(edit self, center: Point, distance: Distance) -> List<Int> {
+  var closed = List<Int>()
+  for from, waypoint in @waypoints {
+    if not waypoint.spot.is_within(distance + max_link_length, center) { continue }
+    for number in @network.out_edges(from) {
+      edit link = @links[number]
+      leg = Segment { from: @waypoints[link.from].spot, to: @waypoints[link.to].spot }
+      if link.is_open
+          and not leg.keeps_away(center, distance)
+          and leg.from != center
+          and leg.to != center {
+        link.is_open = false
+        closed.push(number)
+      }
+    }
+  }
+
+  closed
+}
+
+pub fn Chart.reopen(edit self, closed: [Int]) {
+  for number in closed { @links[number].is_open = true }
+}
+
+pub fn Chart.is_open(self, path: graph.ShortestPath) -> Bool {
+  path.edges.all(number => @links[number].is_open)
+}
+
+// Finds the best open paths from the starts. A path may end at one of `dead_ends`, but not go on.
+pub fn Chart.search(self, starts: [graph.Step], dead_ends: [Int]) -> graph.ShortestPaths {
+  var search = graph.Search.new(@waypoints.size)
+  search.start(starts)
+  while search.next() is some((at, _)) {
+    if dead_ends.has(at) { continue }
+    for i, edge in @network.out_edges(at) {
+      if @links[edge].is_open {
+        _ = search.relax(graph.Step {
+          to: @network.successors(at)[i],
+          cost: @links[edge].cost,
+          edge,
+        })
+      }
+    }
+  }
+
+  search.paths
+}
+
+pub const from_ship: [graph.Step; 1] = [graph.Step { to: 0, cost: 0 }]
