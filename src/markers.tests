@@ -1,0 +1,27 @@
+import ./growth
+import ./shapes { circle, valid }
+
+const ship = Point { x: 100, y: 100 }
+
+test "markers are spread out, clear of the shore and well inside the island" {
+  var rng = random.new(each(1, 2))
+  shore = growth.grow(20, edit rng) else panic("no coast")
+  width = growth.map_width(20)
+  chart = Chart.new(shore, width, ship)
+  count = each(1, 12)
+  numbers = place(shore, chart, width, count, edit rng) else panic("no room")
+  spots = numbers.map(number => chart.waypoints[number].spot)
+
+  expect spots.size == count
+  for i, spot in spots {
+    expect spots[..i].all(other => other.y <= spot.y and not spot.is_within(min_spacing, other))
+    expect every at in 0..shore.points.size { shore.step(at).keeps_away(spot, marker_room) }
+    expect 300 < min(spot.x, spot.y) and max(spot.x, spot.y) < width - 300
+  }
+}
+
+test "a coast with no folds has nowhere to put a marker" {
+  var rng = random.new(1)
+  shore = valid(circle(600.0))
+  expect place(shore, Chart.new(shore, 2000, ship), 2000, 1, edit rng) is none
+}
