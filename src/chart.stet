@@ -116,19 +116,22 @@ fn is_steep(leg: Segment, step: Segment) -> Bool {
   3 * along * along <= leg.squared_length() * step.squared_length()
 }
 
-// Closes the links that come within `distance` of `center`, unless they end exactly there. Returns
-// their numbers, for `reopen`.
-pub fn Chart.close_around(edit self, center: Point, distance: Distance) -> List<Int> {
+// Closes the links that come within `distance` of `center`, apart from those that end at the
+// waypoint `spared`. Returns their numbers, for `reopen`.
+pub fn Chart.close_around(
+  edit self,
+  center: Point,
+  distance: Distance,
+  spared: Int? = none,
+) -> List<Int> {
   var closed = List<Int>()
   for from, waypoint in @waypoints {
     if not waypoint.spot.is_within(distance + max_link_length, center) { continue }
     for number in @network.out_edges(from) {
       edit link = @links[number]
+      if not link.is_open or link.from == spared or link.to == spared { continue }
       leg = Segment { from: @waypoints[link.from].spot, to: @waypoints[link.to].spot }
-      if link.is_open
-          and not leg.keeps_away(center, distance)
-          and leg.from != center
-          and leg.to != center {
+      if not leg.keeps_away(center, distance) {
         link.is_open = false
         closed.push(number)
       }

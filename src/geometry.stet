@@ -28,7 +28,13 @@ pub fn Point.is_within(self, distance: Distance, other: Point) -> Bool {
 
 pub fn Segment.squared_length(self) -> Int { @from.squared_distance(@to) }
 
-pub fn Segment.length(self) -> F64 { F64(@squared_length()).sqrt() }
+// The point that's nearest to this fraction of the way along.
+pub fn Segment.point_at(self, fraction: F64) -> Point {
+  Point.nearest(
+    F64(@from.x) + fraction * F64(@to.x - @from.x),
+    F64(@from.y) + fraction * F64(@to.y - @from.y),
+  )
+}
 
 // The dot product of the two segments' directions.
 pub fn Segment.dot(self, other: Segment) -> Int {

@@ -1,0 +1,128 @@
+// Rolls banks of fog over the map, a cloud at a time, and leaves out any cloud that would cut a
+// marker off from the ship.
+import graph
+import math { tau }
+import random
+import ./chart { Chart, from_ship }
+import ./coast { Coast }
+import ./geometry { Point, Segment }
+
+// The share of the coast to hide. Beyond this, the routes and markers often need all that's left.
+pub type FogPercent = Int where 0 <= it <= 60
+
+// A route stays this far from the fog, so that a reader sees some shore on both sides of it.
+pub const route_clearance = 55
+const marker_clearance = 110
+
+const clouds_per_bank = 4
+const max_banks = 600
+
+// The fog is made of overlapping discs.
+pub data Puff { center: Point, radius: Radius }
+type Radius = Int where 1 <= it <= 5000
+
+pub fn Puff.covers(self, point: Point) -> Bool { point.is_within(@radius, @center) }
+
+// What the fog has to leave in sight. `markers` are the numbers of waypoints.
+pub data Landmarks { width: Int, ship_radius: Int, markers: List<Int> }
+
+// Returns fog that hides at least `percent` of the coast, and closes the links that it covers.
+// Returns none if it can't hide that much.
+pub fn roll_in(
+  shore: Coast,
+  edit chart: Chart,
+  landmarks: Landmarks,
+  percent: FogPercent,
+  edit rng: random.Rng,
+) -> List<Puff>? {
+  var paths = try paths_to(chart, landmarks.markers)
+  var puffs = List<Puff>(), in_sight = copy shore.points
+  max_in_sight = shore.points.size * (100 - percent) / 100
+  cloud_radius = F64(landmarks.width) / 40.0 + 40.0
+
+  for bank in 0..max_banks {
+    // The first banks lie across the straight lines from the ship to the markers.
+    start = if landmarks.markers.get(bank) is some(marker) {
+      line = Segment { from: chart.waypoints[0].spot, to: chart.waypoints[marker].spot }
+      line.point_at(0.3 + 0.5 * rng.float())
+    } else {
+      try rng.choice(in_sight)
+    }
+
+    var x = F64(start.x), y = F64(start.y), heading = tau * rng.float()
+    for _ in 0..clouds_per_bank {
+      if in_sight.size <= max_in_sight { return puffs }
+
+      cloud = cloud_at(x, y, cloud_radius * (0.75 + 0.4 * rng.float()), landmarks.width, edit rng)
+      if not settle(cloud, edit chart, landmarks, edit paths) { break }
+      in_sight.retain(point => not cloud.any(puff => puff.covers(point)))
+      puffs.extend(cloud)
+
+      heading += rng.float() - 0.5
+      x += 1.5 * cloud_radius * heading.cos()
+      y += 1.5 * cloud_radius * heading.sin()
+    }
+  }
+
+  none
+}
+
+// One large puff, with smaller ones around its edge. Any that would be off the map are left out.
+fn cloud_at(x: F64, y: F64, radius: F64, width: Int, edit rng: random.Rng) -> List<Puff> {
+  var discs: List<(F64, F64, F64)> = [(x, y, radius)]
+  for i in 0..7 {
+    angle = tau * (F64(i) + 0.5 * rng.float()) / 7.0
+    (dx, dy) = (0.85 * radius * angle.cos(), 0.75 * radius * angle.sin())
+    discs.push((x + dx, y + dy, radius * (0.4 + 0.25 * rng.float())))
+  }
+
+  discs.retain(disc => 0.0 <= min(disc.0, disc.1) and max(disc.0, disc.1) <= F64(width))
+  discs.map(disc => Puff {
+    center: Point.nearest(disc.0, disc.1),
+    radius: disc.2.to_int(1, 5000) else panic("a puff is much smaller than its map"),
+  })
+}
+
+// Closes the links under the cloud, and finds new paths if it has to. If the cloud would hide a
+// landmark or cut one off, this changes nothing and returns false.
+fn settle(
+  cloud: [Puff],
+  edit chart: Chart,
+  landmarks: Landmarks,
+  edit paths: List<graph.ShortestPath>,
+) -> Bool {
+  for puff in cloud {
+    if puff.center.is_within(
+      puff.radius + landmarks.ship_radius + route_clearance,
+      chart.waypoints[0].spot,
+    )
+        or landmarks.markers.any(
+          marker => puff.center.is_within(
+            puff.radius + marker_clearance,
+            chart.waypoints[marker].spot,
+          )
+        ) {
+      return false
+    }
+  }
+
+  var closed = List<Int>()
+  for puff in cloud {
+    closed.append(chart.close_around(puff.center, puff.radius + route_clearance))
+  }
+
+  if paths.all(path => chart.is_open(path)) { return true }
+
+  paths = paths_to(chart, landmarks.markers) else {
+    chart.reopen(closed)
+    return false
+  }
+
+  true
+}
+
+fn paths_to(chart: Chart, markers: [Int]) -> List<graph.ShortestPath>? {
+  found = chart.search(from_ship, markers)
+  paths = markers.filter_map(marker => found.path(marker))
+  if paths.size == markers.size { paths } else { none }
+}
