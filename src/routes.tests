@@ -1,0 +1,35 @@
+import ./shapes { peanut, valid }
+
+const ship = Point { x: 100, y: 100 }
+
+fn nearest_waypoint(chart: Chart, x: Int, y: Int) -> Int {
+  chart.waypoints.find_min_by(waypoint => waypoint.spot.squared_distance(Point { x, y }))
+    else panic("no waypoints")
+}
+
+test "routes run from the ship to their markers, and never rejoin once they part" {
+  chart = Chart.new(valid(peanut(100.0)), 2000, ship)
+  markers = [(600, 900), (1400, 1100), (1000, 1000), (1900, 1900)].map(
+    at => nearest_waypoint(chart, at.0, at.1)
+  )
+  routes = plan(chart, markers) else panic("no routes")
+
+  expect routes.size == markers.size
+  for i, route in routes {
+    expect route.first() == ship and route.last() == chart.waypoints[markers[i]].spot
+    for at, spot in route {
+      for other in routes {
+        if other.find(spot) is some(shared) { expect other[..shared] == route[..at] }
+      }
+    }
+
+    expect routes.count(other => other.has(route[route.size - 1])) == 1
+  }
+}
+
+test "a marker that's cut off has no route" {
+  var chart = Chart.new(valid(peanut(100.0)), 2000, ship)
+  marker = nearest_waypoint(chart, 1400, 1000)
+  _ = chart.close_around(chart.waypoints[marker].spot, 50)
+  expect plan(chart, [marker]) is none
+}
