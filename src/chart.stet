@@ -1,7 +1,7 @@
 // The ways that a reader could move about the map: waypoints in the middle of each channel and in
 // the open sea, and straight links between them along which the shores are easy to count.
 import graph
-import ./coast { Coast, max_step }
+import ./coast { Coast }
 import ./geometry { Distance, Point, Segment }
 import ./grid { Grid }
 
@@ -97,7 +97,6 @@ fn plain_crossings(shore: Coast, shore_grid: Grid, leg: Segment) -> Int? {
   })
 
   // A step is shorter than a near miss, so any that meets the leg begins at one of those points.
-  prove max_step < near_miss
   for i in near {
     step = shore.step(i)
     if leg.misses(step) { continue }

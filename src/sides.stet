@@ -70,3 +70,45 @@ pub fn crossed_steps(coast: Coast, leg: Segment) -> List<Segment>? {
   proof counts_balance(coast, leg, coast.points.size)
   crossed
 }
+
+// The leg of a route that ends at its corner `i`.
+pub fn leg_to(route: [Point], i: Int) -> Segment { Segment { from: route[i - 1], to: route[i] } }
+
+// How many times a route crosses the coast before it reaches its corner `i`.
+pub spec fn route_count(coast: Coast, route: [Point], i: Int) -> Int {
+  if not (0 < i < route.size <= 1 << 48) { return 0 }
+  route_count(coast, route, i - 1) + shores_crossed(coast, leg_to(route, i), coast.points.size)
+}
+
+// Returns where a route crosses the coast, in order, or none if it only touches it somewhere.
+pub fn crossings(coast: Coast, route: [Point]) -> List<Point>? {
+  require route.size > 0
+  claim (result is not none)
+    == every i in 1..route.size { never_grazes(coast, leg_to(route, i), coast.points.size) }
+  claim if result is some(spots) {
+    spots.size == route_count(coast, route, route.size - 1)
+      and (spots.size % 2 == 1)
+        == (is_inside(coast, route[0]) != is_inside(coast, route[route.size - 1]))
+  }
+
+  var spots = List<Point>()
+  for i in 1..route.size {
+    invariant spots.size == route_count(coast, route, i - 1)
+    invariant (spots.size % 2 == 1)
+      == (is_inside(coast, route[0]) != is_inside(coast, route[i - 1]))
+    invariant every done in 1..i { never_grazes(coast, leg_to(route, done), coast.points.size) }
+
+    leg = leg_to(route, i)
+    steps = try crossed_steps(coast, leg)
+    spots.append(
+      steps.map(step => meeting_point(leg, step)).sorted_by(spot => spot.squared_distance(leg.from))
+    )
+  }
+
+  spots
+}
+
+fn meeting_point(leg: Segment, step: Segment) -> Point {
+  before = step.side_of(leg.from)
+  leg.point_at(F64(before) / F64(before - step.side_of(leg.to)))
+}

@@ -31,3 +31,11 @@ test "a leg that only touches the coast has no count" {
   island = valid(circle(300.0))
   expect crossed_steps(island, each(leg(1300, 0, 1300, 2000), leg(2000, 1000, 1300, 1000))) is none
 }
+
+test "a route's crossings come in the order that a reader meets them" {
+  island = valid(circle(300.0))
+  route = [Point { x: 100, y: 1001 }, Point { x: 1900, y: 1002 }, Point { x: 1000, y: 1003 }]
+  expect crossings(island, route)?.map(spot => spot.x) == [700, 1300, 1300]
+  expect crossings(island, route.reversed())?.map(spot => spot.x) == [1300, 1300, 700]
+  expect crossings(island, route[..1])?.size == 0
+}

@@ -1,0 +1,128 @@
+// Puts a puzzle together. Growing, fogging and planning only propose one, and `Puzzle.checked`
+// decides.
+import random
+import ./chart { Chart }
+import ./coast { Coast }
+import ./fog { FogPercent, Puff }
+import ./geometry { Point, Segment }
+import ./growth { MapSize }
+import ./markers { MarkerCount }
+import ./routes
+import ./sides { is_inside, leg_to }
+
+const max_attempts = 8
+
+pub type Seed = Int where it >= 0
+pub data Recipe { seed: Seed, size: MapSize, markers: MarkerCount, fog: FogPercent }
+
+pub table Problem | message: LogLine {
+  no_coast        | "no coast grew with wide enough gaps, so try another --seed"
+  crowded         | "the folds have no room for that many markers, so try fewer or a larger --size"
+  too_much_fog    | "that much fog would cut a marker off, so try less, fewer markers or a larger --size"
+}
+
+// `route` runs from the ship to `spot`, and `crossings` are where it meets the coast.
+pub data Marker { spot: Point, is_ashore: Bool, route: List<Point>, crossings: List<Point> }
+
+pub type Puzzle {
+  pub readonly shore: Coast,
+  pub readonly ship: Point,
+  pub readonly puffs: List<Puff>,
+  pub readonly markers: List<Marker>,
+}
+  claim not is_inside(@shore, @ship)
+  claim every marker in @markers { can_be_decided(marker, @shore, @ship, @puffs) }
+  claim every marker in @markers { is_answered(marker, @shore, @ship) }
+
+// The marker is clearly off the shoreline, and a route leads to it from the ship without going near
+// the fog or grazing the coast.
+spec fn can_be_decided(marker: Marker, shore: Coast, ship: Point, puffs: [Puff]) -> Bool {
+  marker.route.first() == ship
+    and marker.route.last() == marker.spot
+    and marker.route.size >= 2
+    and is_off_shoreline(marker.spot, shore)
+    and avoids_fog(marker.route, puffs)
+    and every i in 1..marker.route.size {
+      sides.never_grazes(shore, leg_to(marker.route, i), shore.points.size)
+    }
+}
+
+// The count is the route's true one, and it's odd exactly when the ends are on opposite sides.
+spec fn is_answered(marker: Marker, shore: Coast, ship: Point) -> Bool {
+  marker.crossings.size == sides.route_count(shore, marker.route, marker.route.size - 1)
+    and (marker.crossings.size % 2 == 1)
+      == (is_inside(shore, ship) != is_inside(shore, marker.spot))
+    and marker.is_ashore == is_inside(shore, marker.spot)
+}
+
+fn is_off_shoreline(spot: Point, shore: Coast) -> Bool {
+  every i in 0..shore.points.size { shore.step(i).keeps_away(spot, markers.marker_room) }
+}
+
+fn avoids_fog(route: [Point], puffs: [Puff]) -> Bool {
+  every i in 1..route.size {
+    puffs.all(puff => leg_to(route, i).keeps_away(puff.center, puff.radius + fog.route_clearance))
+  }
+}
+
+// Returns none unless the ship is at sea, and every route is one that a reader could count along.
+fn Puzzle.checked(
+  take shore: Coast,
+  ship: Point,
+  take puffs: List<Puff>,
+  planned: [List<Point>],
+) -> Puzzle? {
+  claim if result is some(puzzle) { puzzle.markers.size == planned.size }
+
+  if sides.is_land(shore, ship) { return none }
+
+  var answered = List<Marker>()
+  for i, route in planned {
+    invariant answered.size == i
+    invariant every marker in answered { can_be_decided(marker, shore, ship, puffs) }
+    invariant every marker in answered { is_answered(marker, shore, ship) }
+
+    if route.size < 2 or route[0] != ship { return none }
+    spot = route[route.size - 1]
+    if not is_off_shoreline(spot, shore) or not avoids_fog(route, puffs) { return none }
+    crossings = try sides.crossings(shore, route)
+    answered.push(Marker { spot, is_ashore: sides.is_land(shore, spot), route, crossings })
+  }
+
+  Puzzle { shore, ship, puffs, markers: answered }
+}
+
+// The ship is drawn within this distance of its spot.
+pub fn ship_radius(size: MapSize) -> Int { 70 + 2 * size }
+
+// If one island has no room for the markers and the fog, this grows another.
+pub fn make(recipe: Recipe) -> Puzzle {
+  for number in 1..max_attempts {
+    var rng = random.stream(recipe.seed, number)
+    return attempt(recipe, edit rng) catch _ { continue }
+  }
+
+  var rng = random.stream(recipe.seed, max_attempts)
+  attempt(recipe, edit rng)
+}
+
+fn attempt(recipe: Recipe, edit rng: random.Rng) -> Puzzle {
+  shore = growth.grow(recipe.size, edit rng) else fail Problem.no_coast
+  width = growth.map_width(recipe.size)
+
+  // The island is rounded, so there's always open sea in the map's corners.
+  inset = ship_radius(recipe.size) + 25
+  ship = Point { x: inset, y: width - inset }
+  var chart = Chart.new(shore, width, ship)
+
+  numbers = markers.place(shore, chart, width, recipe.markers, edit rng) else fail Problem.crowded
+  for number in numbers {
+    _ = chart.close_around(chart.waypoints[number].spot, markers.marker_radius + 20, spared: number)
+  }
+
+  landmarks = fog.Landmarks { width, ship_radius: ship_radius(recipe.size), markers: numbers }
+  puffs =
+    fog.roll_in(shore, edit chart, landmarks, recipe.fog, edit rng) else fail Problem.too_much_fog
+  planned = routes.plan(chart, numbers) else panic("the fog leaves a way to every marker")
+  Puzzle.checked(shore, ship, puffs, planned) else panic("a planned route broke the puzzle's rules")
+}
