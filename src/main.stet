@@ -1,17 +1,19 @@
 import cli
 import io
-import random
+import ./fog { FogPercent }
 import ./growth { MapSize }
+import ./markers { MarkerCount }
+import ./puzzle { Recipe, Seed }
 import ./sheets
-
-type Seed = Int where it >= 0
 
 // Makes a puzzle with one winding coastline, and saves it in FOLDER as puzzle-SEED.svg, with its
 // key as key-SEED.svg.
 data Options {
   folder: cli.File,
-  seed: Seed?,         // the same seed and options make the same puzzle (random if left out)
+  seed: Seed?,  // the same seed and options make the same puzzle, and it's random if left out
   size: MapSize = 36,  // about how many channels lie across the island
+  markers: MarkerCount = 8,  // how many spots to ask about
+  fog: FogPercent = 30,  // the percentage of the coast to hide
 }
 
 Options is cli.Cli { folder as "FOLDER" }
@@ -25,15 +27,14 @@ fn save(folder: Path, name: Str, sheet: Str) {
 fn main() -> u8 {
   options = cli.read<Options>("ashore") catch e { return cli.report(e) }
   seed = options.seed else Random.below(1_000_000)
-  var rng = random.new(seed)
-  shore = growth.grow(options.size, edit rng) else return io.report(1, "ashore: try another seed")
-  width = growth.map_width(options.size)
+  recipe = Recipe { seed, size: options.size, markers: options.markers, fog: options.fog }
+  made = puzzle.make(recipe) catch problem { return io.report(1, "ashore: {problem.message}") }
 
   folder = options.folder.path()
   {
     io.make_folders(folder)
-    save(folder, "key-{seed}.svg", sheets.key_sheet(shore, width))
-    save(folder, "puzzle-{seed}.svg", sheets.puzzle_sheet(shore, width))
+    save(folder, "key-{seed}.svg", sheets.key_sheet(recipe, made))
+    save(folder, "puzzle-{seed}.svg", sheets.puzzle_sheet(recipe, made))
   } catch e {
     return io.report(3, "ashore: {e}")
   }

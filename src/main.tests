@@ -31,7 +31,10 @@ test "with no seed, the files are named for the one that was drawn" with scenari
 
 test "a number that's out of range is refused" with scenarios {
   with_tool(() => {
-    for option in ["--size 11", "--size 201", "--seed -1", "--seed x"] {
+    for option in [
+      "--size 11", "--size 201", "--seed -1", "--seed x", "--markers 0", "--markers 27", "--fog -1",
+      "--fog 61",
+    ] {
       result = run_command("club {option}")
       expect result.exit_code == 2 and result.stdout == ""
       expect result.stderr.contains(option.cut(' ').0)
@@ -43,5 +46,13 @@ test "a folder that can't be made is reported" with scenarios {
   with_tool(() => {
     result = run_command("taken --size 16 --seed 1")
     expect result.exit_code == 3 and result.stdout == "" and result.stderr.contains("taken")
+  })
+}
+
+test "a puzzle that can't be made is reported, and nothing is saved" with scenarios {
+  with_tool(() => {
+    result = run_command("club --size 12 --markers 26 --seed 1")
+    expect result.exit_code == 1 and result.stdout == "" and result.stderr.contains("no room")
+    expect read_file("club/key-1.svg") is none and read_file("club/puzzle-1.svg") is none
   })
 }

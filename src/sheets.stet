@@ -1,44 +1,194 @@
 // Draws the two sheets as SVG. The map is drawn in the very coordinates that were checked.
 import markup
 import ./coast { Coast }
+import ./fog { Puff }
 import ./geometry { Point }
+import ./growth
+import ./markers { marker_radius }
+import ./puzzle { Puzzle, Recipe }
 
 const ink = "#1f2d3d"
-const land_color = "#ecd49a"
-const sea_color = "#bfe0ee"
+const paper_color = "#fffdf6"
+const land_color = "#f0d9a0"
+const sea_color = "#b5dcee"
+const marker_color = "#c4281c"
+const route_color = "#b0204a"
+const ashore_color = "#6b4410"
+const at_sea_color = "#14569c"
 
 // A map of this width makes a page 210 mm wide, which fits both A4 and Letter paper. Other maps are
 // drawn at the same scale, so that their gaps are as easy to see.
 const a4_map_width = 4040
 
-pub fn puzzle_sheet(shore: Coast, width: Int) -> Text {
-  page("Ashore or at Sea?", width, """
-    <polygon id="coast" points="{listed(shore.points)}" fill="none" stroke="{ink}" stroke-width="13"/>
-    """)
+// This is given only what a reader may see, so it can't let an answer slip.
+fn question_sheet(
+  recipe: Recipe,
+  shores: [List<Point>],
+  ship: Point,
+  puffs: [Puff],
+  spots: [Point],
+) -> Text {
+  var lines = List<Html>(), pins = List<Html>(), blanks = List<Html>()
+  for stretch in shores { lines.push("<polyline points=\"{listed(stretch)}\"/>\n") }
+  for i, spot in spots {
+    pins.push(pin(i, spot, marker_color))
+    blanks.push(answer_entry(i, spots.size, marker_color, "☐ ashore", "☐ at sea"))
+  }
+
+  map: Html = """
+    <rect width="100%" height="100%" fill="{paper_color}"/>
+    <g id="coast" fill="none" stroke="{ink}" stroke-width="13">{lines}</g>
+    {clouds(puffs, 1.0)}
+    {ship_picture(ship, recipe)}
+    <g id="markers">{pins}</g>
+    """
+  page(
+    recipe,
+    "Ashore or at Sea?",
+    [
+      "This is one island, with one unbroken shoreline. The ship is at sea. Which markers are on land?",
+      "Find a way from the ship that stays out of the fog, and count the times that you cross the shore.",
+    ],
+    map,
+    blanks,
+  )
 }
 
-pub fn key_sheet(shore: Coast, width: Int) -> Text {
-  page("Ashore or at Sea: the Key", width, """
-    <rect width="{width}" height="{width}" fill="{sea_color}"/>
-    <polygon id="coast" points="{listed(shore.points)}" fill="{land_color}" fill-rule="evenodd" stroke="{ink}" stroke-width="10"/>
-    """)
+pub fn puzzle_sheet(recipe: Recipe, made: Puzzle) -> Text {
+  spots = made.markers.map(marker => marker.spot)
+  question_sheet(recipe, stretches_in_sight(made.shore, made.puffs), made.ship, made.puffs, spots)
 }
 
-fn page(title: Str, width: Int, map: Html) -> Text {
+// What's under the fog is left out of the file, so that nobody can lift the fog in an editor.
+fn stretches_in_sight(shore: Coast, puffs: [Puff]) -> List<List<Point>> {
+  is_hidden = shore.points.map(point => puffs.any(puff => puff.covers(point)))
+  var stretches = List<List<Point>>(), is_drawing = false
+  for i in 0..shore.points.size {
+    is_seen = not is_hidden[i] or not is_hidden[coast.next_index(shore.points, i)]
+    if is_seen and not is_drawing { stretches.push([shore.step(i).from]) }
+    if is_seen { stretches[stretches.size - 1].push(shore.step(i).to) }
+    is_drawing = is_seen
+  }
+
+  stretches
+}
+
+pub fn key_sheet(recipe: Recipe, made: Puzzle) -> Text {
+  var lines = List<Html>(), dots = List<Html>(), pins = List<Html>(), answers = List<Html>()
+  var dotted = Set<Point>()
+  for i, marker in made.markers {
+    lines.push("<polyline points=\"{listed(marker.route)}\"/>\n")
+    for before, spot in marker.crossings {
+      if dotted.has(spot) { continue }
+      dotted.add(spot)
+      fill = if before % 2 == 0 { route_color } else { "white" }
+      dots.push("<circle cx=\"{spot.x}\" cy=\"{spot.y}\" r=\"17\" fill=\"{fill}\"/>\n")
+    }
+
+    (color, side) = if marker.is_ashore {
+      (ashore_color, "ashore")
+    } else {
+      (at_sea_color, "at sea")
+    }
+
+    pins.push(pin(i, marker.spot, color))
+    count = marker.crossings.size.with_noun("crossing", "crossings")
+    answers.push(answer_entry(i, made.markers.size, color, side, count))
+  }
+
+  map: Html = """
+    <rect width="100%" height="100%" fill="{sea_color}"/>
+    <polygon id="coast" points="{listed(made.shore.points)}" fill="{land_color}" fill-rule="evenodd" stroke="{ink}" stroke-width="8"/>
+    {clouds(made.puffs, 0.62)}
+    <g id="routes" fill="none" stroke="{route_color}" stroke-width="14">{lines}</g>
+    <g id="crossings" stroke="{route_color}" stroke-width="8">{dots}</g>
+    {ship_picture(made.ship, recipe)}
+    <g id="markers">{pins}</g>
+    """
+  page(
+    recipe,
+    "Ashore or at Sea: the Key",
+    [
+      "Each crossing changes sides: a solid dot steps ashore, and a hollow one puts back to sea.",
+      "So an odd count from the ship ends on land. Other routes may differ, but only by an even number.",
+    ],
+    map,
+    answers,
+  )
+}
+
+fn page(recipe: Recipe, title: Str, advice: [Str; 2], map: Html, entries: [Html]) -> Text {
+  width = growth.map_width(recipe.size)
   millimeters = 210.0 * F64(width) / F64(a4_map_width)
   sheet: Html = """
     <svg xmlns="http://www.w3.org/2000/svg" width="{millimeters.to_fixed(1)}mm" height="{(millimeters * 1.3).to_fixed(1)}mm" viewBox="0 0 1000 1300" font-family="Georgia, 'DejaVu Serif', serif" text-anchor="middle" fill="{ink}">
     <title>{title}</title>
     <rect width="1000" height="1300" fill="white"/>
     <text x="500" y="72" font-size="42">{title}</text>
-    <svg x="30" y="165" width="940" height="940" viewBox="0 0 {width} {width}" stroke-linejoin="round" stroke-linecap="round">
+    <text x="500" y="110" font-size="17">{advice[0]}</text>
+    <text x="500" y="135" font-size="17">{advice[1]}</text>
+    <svg x="30" y="155" width="940" height="940" viewBox="0 0 {width} {width}" stroke-linejoin="round" stroke-linecap="round">
     {map}
     </svg>
-    <rect x="30" y="165" width="940" height="940" fill="none" stroke="{ink}" stroke-width="1.5"/>
+    <rect x="30" y="155" width="940" height="940" fill="none" stroke="{ink}" stroke-width="1.5"/>
+    <g id="answers">{entries}</g>
+    <text x="500" y="1278" font-size="12" fill="#66717d">seed {recipe.seed} · size {recipe.size} · markers {recipe.markers} · fog {recipe.fog}</text>
     </svg>
 
     """
   sheet.xml()
+}
+
+// The outlines are drawn first, so that the discs cover all but the outer edge of each bank.
+fn clouds(puffs: [Puff], opacity: F64) -> Html {
+  var discs = List<Html>(), highlights = List<Html>()
+  for puff in puffs {
+    (x, y, radius) = (puff.center.x, puff.center.y, puff.radius)
+    discs.push("<circle cx=\"{x}\" cy=\"{y}\" r=\"{radius}\"/>\n")
+    highlights.push(
+      "<circle cx=\"{x - radius / 12}\" cy=\"{y - radius / 7}\" r=\"{radius * 3 / 4}\"/>\n"
+    )
+  }
+
+  """
+    <g opacity="{opacity}">
+    <g stroke="#a3adbd" stroke-width="12">{discs}</g>
+    <g id="fog" fill="#d3d9e3">{discs}</g>
+    <g fill="#e6eaf0">{highlights}</g>
+    </g>
+    """
+}
+
+fn ship_picture(ship: Point, recipe: Recipe) -> Html {
+  scale = F64(puzzle.ship_radius(recipe.size)) / 100.0
+  """
+    <g id="ship" transform="translate({ship.x} {ship.y}) scale({scale})" stroke="{ink}" stroke-width="4">
+    <path d="M0 30V-92l26 8l-26 9" fill="{marker_color}"/>
+    <path d="M0-70Q56-36 60 20H0zM0-60Q-30-24-54 20H0z" fill="white"/>
+    <path d="M-72 30H76L50 62H-52z" fill="{ashore_color}"/>
+    <path d="M-70 66q12 12 23 0q12 12 24 0q12 12 23 0q12 12 24 0q12 12 23 0q12 12 23 0" fill="none" stroke="{at_sea_color}" stroke-width="6"/>
+    </g>
+    """
+}
+
+// The marker with this index, as a disc with its letter on it.
+fn pin(index: Int, spot: Point, color: Str) -> Html {
+  """
+    <circle cx="{spot.x}" cy="{spot.y}" r="{marker_radius}" fill="{color}"/><text x="{spot.x}" y="{spot.y + 20}" font-family="Helvetica, Arial, sans-serif" font-size="57" font-weight="bold" fill="white">{Char(u8(65 + index))}</text>
+
+    """
+}
+
+// One of `count` entries under the map, which fill up to four rows.
+fn answer_entry(index: Int, count: Int, color: Str, first: Str, second: Str) -> Html {
+  columns = max(min(count, 4), count.ceil_div(4))
+  column_width = 940 / columns
+  x = 30 + index % columns * column_width + column_width / 2 - 40
+  y = 1126 + index / columns * if count <= 12 { 48 } else { 37 }
+  """
+    <g transform="translate({x} {y})"><g transform="scale(0.3)">{pin(index, Point { x: 0, y: 0 }, color)}</g><g font-size="14" text-anchor="start"><text x="19" y="-3">{first}</text><text x="19" y="13">{second}</text></g></g>
+
+    """
 }
 
 fn listed(points: [Point]) -> Text { points.map(point => "{point.x},{point.y}").join(" ") }
