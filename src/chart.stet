@@ -19,12 +19,17 @@ const crossing_steps = 3
 // These are added to a link's length, so that routes have few bends and no needless crossings.
 const bend_cost = 40
 const crossing_cost = 15
+const last_resort_cost = 600
 
 // `room` is the distance to the nearest shore, up to `ample_room`.
 pub data Waypoint { spot: Point, room: Int }
 
 // `from` and `to` are the numbers of waypoints, and the link can be followed either way.
 type Link { from: Int, to: Int, cost: u32, is_open: Bool = true }
+
+fn Link.leg(self, waypoints: [Waypoint]) -> Segment {
+  Segment { from: waypoints[@from].spot, to: waypoints[@to].spot }
+}
 
 // The ship is waypoint 0.
 pub type Chart { pub readonly waypoints: List<Waypoint>, links: List<Link>, network: graph.Network }
@@ -129,8 +134,7 @@ pub fn Chart.close_around(
     for number in @network.out_edges(from) {
       edit link = @links[number]
       if not link.is_open or link.from == spared or link.to == spared { continue }
-      leg = Segment { from: @waypoints[link.from].spot, to: @waypoints[link.to].spot }
-      if not leg.keeps_away(center, distance) {
+      if not link.leg(@waypoints).keeps_away(center, distance) {
         link.is_open = false
         closed.push(number)
       }
@@ -144,6 +148,23 @@ pub fn Chart.reopen(edit self, closed: [Int]) {
   for number in closed { @links[number].is_open = true }
 }
 
+// Makes the links within `distance` of a leg a last resort, if `is_unwelcome` says so. They stay
+// open.
+pub fn Chart.discourage_near(
+  edit self,
+  leg: Segment,
+  distance: Distance,
+  is_unwelcome: fn(Segment) -> Bool,
+) {
+  for from, waypoint in @waypoints {
+    if leg.keeps_away(waypoint.spot, distance + max_link_length) { continue }
+    for number in @network.out_edges(from) {
+      edit link = @links[number]
+      if link.from == from and is_unwelcome(link.leg(@waypoints)) { link.cost += last_resort_cost }
+    }
+  }
+}
+
 pub fn Chart.is_open(self, path: graph.ShortestPath) -> Bool {
   path.edges.all(number => @links[number].is_open)
 }
@@ -151,6 +172,8 @@ pub fn Chart.is_open(self, path: graph.ShortestPath) -> Bool {
 // Finds the best open paths from the starts. A path may end at one of `dead_ends`, but not go on.
 pub fn Chart.search(self, starts: [graph.Step], dead_ends: [Int]) -> graph.ShortestPaths {
   var search = graph.Search.new(@waypoints.size)
+
+  // allow(slow-guard): it looks at each start once, as the search itself does
   search.start(starts)
   while search.next() is some((at, _)) {
     if dead_ends.has(at) { continue }

@@ -123,6 +123,6 @@ fn attempt(recipe: Recipe, edit rng: random.Rng) -> Puzzle {
   landmarks = fog.Landmarks { width, ship_radius: ship_radius(recipe.size), markers: numbers }
   puffs =
     fog.roll_in(shore, edit chart, landmarks, recipe.fog, edit rng) else fail Problem.too_much_fog
-  planned = routes.plan(chart, numbers) else panic("the fog leaves a way to every marker")
+  planned = routes.plan(edit chart, numbers) else panic("the fog leaves a way to every marker")
   Puzzle.checked(shore, ship, puffs, planned) else panic("a planned route broke the puzzle's rules")
 }

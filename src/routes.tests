@@ -8,11 +8,11 @@ fn nearest_waypoint(chart: Chart, x: Int, y: Int) -> Int {
 }
 
 test "routes run from the ship to their markers, and never rejoin once they part" {
-  chart = Chart.new(valid(peanut(100.0)), 2000, ship)
+  var chart = Chart.new(valid(peanut(100.0)), 2000, ship)
   markers = [(600, 900), (1400, 1100), (1000, 1000), (1900, 1900)].map(
     at => nearest_waypoint(chart, at.0, at.1)
   )
-  routes = plan(chart, markers) else panic("no routes")
+  routes = plan(edit chart, markers) else panic("no routes")
 
   expect routes.size == markers.size
   for i, route in routes {
@@ -31,5 +31,16 @@ test "a marker that's cut off has no route" {
   var chart = Chart.new(valid(peanut(100.0)), 2000, ship)
   marker = nearest_waypoint(chart, 1400, 1000)
   _ = chart.close_around(chart.waypoints[marker].spot, 50)
-  expect plan(chart, [marker]) is none
+  expect plan(edit chart, [marker]) is none
+}
+
+test "legs crowd if they fork narrowly, cross or run side by side" {
+  start = Point { x: 100, y: 100 }
+  leg = Segment { from: Point { x: 400, y: 100 }, to: start }
+  expect crowds(leg, Segment { from: start, to: Point { x: 300, y: 200 } })
+  expect not crowds(leg, Segment { from: start, to: Point { x: 150, y: 300 } })
+  expect not crowds(leg, Segment { from: Point { x: 0, y: 100 }, to: start })
+  expect crowds(leg, Segment { from: Point { x: 250, y: 0 }, to: Point { x: 250, y: 200 } })
+  expect crowds(leg, Segment { from: Point { x: 0, y: 140 }, to: Point { x: 500, y: 140 } })
+  expect not crowds(leg, Segment { from: Point { x: 0, y: 160 }, to: Point { x: 500, y: 160 } })
 }
