@@ -1,9 +1,8 @@
-// Chooses the spots that the puzzle asks about. Nothing here asks which side a spot is on, so a
-// reader can't work out one answer from the others.
+// Chooses the spots that the puzzle asks about.
 import random
 import ./chart { Chart }
 import ./coast { Coast }
-import ./geometry { Point, Segment }
+import ./geometry { Distance, Point, Segment }
 import ./sides
 
 // Each marker is named by a letter.
@@ -16,6 +15,7 @@ pub const marker_room = 48
 
 const min_spacing = 200
 const candidates_per_marker = 12
+const min_candidates = 40
 
 // Returns the numbers of the markers' waypoints, from the top of the map down, or none if there
 // isn't room for that many.
@@ -26,22 +26,40 @@ pub fn place(
   count: MarkerCount,
   edit rng: random.Rng,
 ) -> List<Int>? {
-  candidates = deep_waypoints(shore, chart, width, count * candidates_per_marker, edit rng)
+  wanted = max(count * candidates_per_marker, min_candidates)
+  candidates = deep_waypoints(shore, chart, width, wanted, edit rng)
+
+  // A coin decides each marker's side, so that no guess pays and no answer follows from the others.
+  // The candidates themselves lean toward land if the least depth is odd, and sea if it's even.
+  (ashore, at_sea) = by_side(shore, chart, candidates)
+  tosses = List.filled_by(count, _ => rng.chance(0.5))
 
   // The markers are as far apart as will still let them all fit.
   for spacing in reverse min_spacing..=width / 2 by 20 {
     var chosen = List<Int>()
-    for candidate in candidates {
-      spot = chart.waypoints[candidate].spot
-      if chosen.any(other => spot.is_within(spacing, chart.waypoints[other].spot)) { continue }
-      chosen.push(candidate)
-      if chosen.size == count {
-        return chosen.sorted_by(number => chart.waypoints[number].spot.y)
-      }
+    for is_ashore in tosses {
+      choices = if is_ashore { ashore } else { at_sea }
+      number = choices.first_where(choice => is_apart(chart, choice, chosen, spacing)) else break
+      chosen.push(number)
+    }
+
+    if chosen.size == count {
+      return chosen.sorted_by(number => chart.waypoints[number].spot.y)
     }
   }
 
   none
+}
+
+// Returns the waypoints that are on land, and then the ones that are at sea.
+fn by_side(shore: Coast, chart: Chart, numbers: [Int]) -> (List<Int>, List<Int>) {
+  ashore = numbers.filter(number => sides.is_land(shore, chart.waypoints[number].spot))
+  (ashore, numbers.filter(number => not ashore.has(number)))
+}
+
+fn is_apart(chart: Chart, number: Int, others: [Int], spacing: Distance) -> Bool {
+  spot = chart.waypoints[number].spot
+  not others.any(other => spot.is_within(spacing, chart.waypoints[other].spot))
 }
 
 // Draws up to `count` waypoints that have room for a marker, and lie deep in the folds.
@@ -69,7 +87,7 @@ fn deep_waypoints(
 
 // The fewest shores between a marker and the map's edge. It's about a third of the way to the
 // middle.
-pub fn min_depth(width: Int) -> Int { max(2, width / (8 * coast.channel_width)) }
+fn min_depth(width: Int) -> Int { max(2, width / (8 * coast.channel_width)) }
 
 // Looks toward each corner of the map, and at each of its edges. Those lines are off square by one,
 // since a level one would nearly always go through some point of the coast, and have no count.

@@ -25,3 +25,18 @@ test "a coast with no folds has nowhere to put a marker" {
   shore = valid(circle(600.0))
   expect place(shore, Chart.new(shore, 2000, ship), 2000, 1, edit rng) is none
 }
+
+test "always guessing one side doesn't pay" {
+  set_time_limit(120s)
+  size = each(16, 20)  // The least depth is even for one of these, and odd for the other.
+  width = growth.map_width(size)
+  var rng = random.new(1), ashore = 0
+  shore = growth.grow(size, edit rng) else panic("no coast")
+  chart = Chart.new(shore, width, ship)
+  for _ in 0..80 {
+    numbers = place(shore, chart, width, 5, edit rng) else panic("no room")
+    ashore += numbers.count(number => sides.is_land(shore, chart.waypoints[number].spot))
+  }
+
+  expect 160 <= ashore <= 240  // There were 400 markers.
+}

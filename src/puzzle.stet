@@ -15,6 +15,7 @@ const max_attempts = 8
 pub type Seed = Int where it >= 0
 pub data Recipe { seed: Seed, size: MapSize, markers: MarkerCount, fog: FogPercent }
 
+// These are in the order that they can arise.
 pub table Problem | message: LogLine {
   no_coast        | "no coast grew with wide enough gaps, so try another --seed"
   crowded         | "the folds have no room for that many markers, so try fewer or a larger --size"
@@ -95,15 +96,19 @@ fn Puzzle.checked(
 // The ship is drawn within this distance of its spot.
 pub fn ship_radius(size: MapSize) -> Int { 70 + 2 * size }
 
-// If one island has no room for the markers and the fog, this grows another.
+// If one island has no room for the markers and the fog, this grows another. If none has, it fails
+// with whatever stopped the one that got furthest.
 pub fn make(recipe: Recipe) -> Puzzle {
-  for number in 1..max_attempts {
+  var furthest = Problem.no_coast
+  for number in 1..=max_attempts {
     var rng = random.stream(recipe.seed, number)
-    return attempt(recipe, edit rng) catch _ { continue }
+    return attempt(recipe, edit rng) catch problem {
+      if Int(problem) > Int(furthest) { furthest = problem }
+      continue
+    }
   }
 
-  var rng = random.stream(recipe.seed, max_attempts)
-  attempt(recipe, edit rng)
+  fail furthest
 }
 
 fn attempt(recipe: Recipe, edit rng: random.Rng) -> Puzzle {
