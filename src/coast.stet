@@ -121,3 +121,15 @@ pub proof fn never_touches_itself(coast: Coast, i: Int, j: Int, s: Int, t: Int, 
 
   geometry.missing_segments_share_no_point(coast.step(i), coast.step(j), s, t, whole)
 }
+
+// Two of the coast's points are at least 60 apart, unless they're within ten steps along the shore.
+pub proof fn leaves_wide_gaps(coast: Coast, i: Int, j: Int) {
+  require 0 <= i, i + 10 < j < coast.points.size, j + 10 < i + coast.points.size
+
+  spec a = coast.points[i]
+  spec b = coast.points[j]
+  claim geometry.square(a.x - b.x) + geometry.square(a.y - b.y) >= 60 * 60
+
+  prove is_clear_after(coast.points, i)
+  prove are_clear(coast.points, i, j)
+}

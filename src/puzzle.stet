@@ -4,7 +4,7 @@ import random
 import ./chart { Chart }
 import ./coast { Coast }
 import ./fog { FogPercent, Puff }
-import ./geometry { Point, Segment }
+import ./geometry { Point, Segment, scaled_squared_distance, square }
 import ./growth { MapSize }
 import ./markers { MarkerCount }
 import ./routes
@@ -91,6 +91,31 @@ fn Puzzle.checked(
   }
 
   Puzzle { shore, ship, puffs, markers: answered }
+}
+
+// Wherever a reader stops along a route, they're outside every puff of fog, with room to spare.
+pub proof fn no_route_enters_fog(
+  made: Puzzle,
+  marker: Marker,
+  puff: Puff,
+  corner: Int,
+  part: Int,
+  whole: Int,
+) {
+  require made.markers.has(marker), made.puffs.has(puff)
+  require 0 < corner < marker.route.size, whole > 0, 0 <= part <= whole
+
+  spec leg = Segment { from: marker.route[corner - 1], to: marker.route[corner] }
+  claim scaled_squared_distance(leg, part, whole, puff.center)
+    >= square(puff.radius + 55) * square(whole)
+
+  prove avoids_fog(marker.route, made.puffs)
+  geometry.no_point_comes_closer(leg, puff.center, puff.radius + 55, part, whole)
+}
+
+// A reader who trusts the key's count never gets a different answer from the one that it prints.
+pub proof fn odd_means_ashore(made: Puzzle) {
+  claim every marker in made.markers { marker.is_ashore == (marker.crossings.size % 2 == 1) }
 }
 
 // The ship is drawn within this distance of its spot.

@@ -33,7 +33,7 @@ test "a route is refused if it starts elsewhere, ends on the shoreline or grazes
 
 test "a ship on land is refused" { expect on_round_island(middle, [], [[middle, ship]]) is none }
 
-test "any seed makes a puzzle on the smallest map" {
+test "the smallest map has room for the usual markers and fog" {
   puzzle = make(Recipe { seed: each(0, 1, 2, Int.max_value()), size: 12, markers: 8, fog: 30 })
   expect puzzle.markers.size == 8
 }
