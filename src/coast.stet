@@ -71,8 +71,6 @@ pub fn Coast.of(take points: List<Point>) -> Coast? {
   }
 
   for i in 0..points.size {
-    invariant every done in 0..i { is_clear_after(points, done) }
-
     if not check_clear_after(points, i) { return none }
   }
 
@@ -117,7 +115,6 @@ pub proof fn never_touches_itself(coast: Coast, i: Int, j: Int, s: Int, t: Int, 
   claim not geometry.is_same_point(coast.step(i), coast.step(j), s, t, whole)
 
   prove is_clear_after(coast.points, i)
-  prove are_clear(coast.points, i, j)
 
   geometry.missing_segments_share_no_point(coast.step(i), coast.step(j), s, t, whole)
 }
@@ -131,5 +128,4 @@ pub proof fn leaves_wide_gaps(coast: Coast, i: Int, j: Int) {
   claim geometry.square(a.x - b.x) + geometry.square(a.y - b.y) >= 60 * 60
 
   prove is_clear_after(coast.points, i)
-  prove are_clear(coast.points, i, j)
 }

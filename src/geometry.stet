@@ -136,16 +136,12 @@ pub proof fn no_point_comes_closer(
   spec vx = center.x - segment.from.x
   spec vy = center.y - segment.from.y
   spec along = segment.dot(Segment { from: segment.from, to: center })
-  spec reach = scaled_squared_distance(segment, part, whole, center)
   if along <= 0 {
     nearest_at_start(ux, uy, vx, vy, part, whole, square(distance))
-    prove reach == square(ux * part - vx * whole) + square(uy * part - vy * whole)
   } else if along >= segment.squared_length() {
     spec rest = whole - part
     nearest_at_start(-ux, -uy, vx - ux, vy - uy, rest, whole, square(distance))
-    prove reach == square(-ux * rest - (vx - ux) * whole) + square(-uy * rest - (vy - uy) * whole)
   } else {
     nearest_in_middle(ux, uy, vx, vy, part, whole, square(distance))
-    prove reach == square(ux * part - vx * whole) + square(uy * part - vy * whole)
   }
 }

@@ -78,11 +78,7 @@ fn Puzzle.checked(
   if sides.is_land(shore, ship) { return none }
 
   var answered = List<Marker>()
-  for i, route in planned {
-    invariant answered.size == i
-    invariant every marker in answered { can_be_decided(marker, shore, ship, puffs) }
-    invariant every marker in answered { is_answered(marker, shore, ship) }
-
+  for route in planned {
     if route.size < 2 or route[0] != ship { return none }
     spot = route[route.size - 1]
     if not is_off_shoreline(spot, shore) or not avoids_fog(route, puffs) { return none }

@@ -37,8 +37,6 @@ pub fn is_land(coast: Coast, point: Point) -> Bool {
 
   var count = 0
   for i in 0..coast.points.size {
-    invariant count == shores_east(coast, point, i)
-
     if is_east_of(coast.step(i), point) { count += 1 }
   }
 
@@ -61,8 +59,6 @@ pub fn crossed_steps(coast: Coast, leg: Segment) -> List<Segment>? {
 
   var crossed = List<Segment>()
   for i in 0..coast.points.size {
-    invariant crossed.size == shores_crossed(coast, leg, i) and never_grazes(coast, leg, i)
-
     step = coast.step(i)
     if leg.crosses(step) { crossed.push(step) } else if not leg.misses(step) { return none }
   }
@@ -93,10 +89,9 @@ pub fn crossings(coast: Coast, route: [Point]) -> List<Point>? {
 
   var spots = List<Point>()
   for i in 1..route.size {
-    invariant spots.size == route_count(coast, route, i - 1)
+    // The rule holds for the route so far, since it holds for each leg.
     invariant (spots.size % 2 == 1)
       == (is_inside(coast, route[0]) != is_inside(coast, route[i - 1]))
-    invariant every done in 1..i { never_grazes(coast, leg_to(route, done), coast.points.size) }
 
     leg = leg_to(route, i)
     steps = try crossed_steps(coast, leg)

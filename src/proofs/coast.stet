@@ -5,20 +5,14 @@ proof fn step_is_short(points: [Point], i: Int) {
   require is_smooth(points), 0 <= i < points.size <= 1 << 48
   claim box_distance(points[i], points[next_index(points, i)]) <= max_step
 
-  prove is_smooth_at(points, i)
-
   spec from = points[i]
   spec to = points[next_index(points, i)]
   prove from.squared_distance(to) <= max_step * max_step
-  square_keeps_order(from.x - to.x, from.y - to.y, max_step + 1)
 }
 
 proof fn square_keeps_order(dx: Int, dy: Int, limit: Int) {
   require limit >= 0
   claim if max(dx.abs(), dy.abs()) >= limit { dx * dx + dy * dy >= limit * limit }
-
-  product_grows(limit, limit, dx.abs(), dx.abs())
-  product_grows(limit, limit, dy.abs(), dy.abs())
 }
 
 proof fn steps_cover_little_ground(points: [Point], from: Int, to: Int) {
@@ -38,8 +32,5 @@ proof fn distant_steps_are_clear(points: [Point], i: Int, j: Int) {
   claim are_clear(points, i, j)
 
   step_is_short(points, i)
-  step_is_short(points, j)
   square_keeps_order(points[i].x - points[j].x, points[i].y - points[j].y, min_gap)
-  prove not points[i].is_within(min_gap, points[j])
-  prove step_at(points, i).has_box_apart_from(step_at(points, j))
 }

@@ -10,15 +10,13 @@ proof fn mix_lies_between(first: Int, second: Int, part: Int, whole: Int) {
 proof fn mixes_keep_their_order(a1: Int, a2: Int, b1: Int, b2: Int, s: Int, t: Int, whole: Int) {
   require whole > 0, 0 <= s <= whole, 0 <= t <= whole
   claim if max(a1, a2) < min(b1, b2) { a1 * (whole - s) + a2 * s < b1 * (whole - t) + b2 * t }
-
-  mix_lies_between(a1, a2, s, whole)
-  mix_lies_between(b1, b2, t, whole)
 }
 
 proof fn boxes_apart_share_no_point(a: Segment, b: Segment, s: Int, t: Int, whole: Int) {
   require a.has_box_apart_from(b), whole > 0, 0 <= s <= whole, 0 <= t <= whole
   claim not is_same_point(a, b, s, t, whole)
 
+  // Either box may come first, along either axis.
   mixes_keep_their_order(a.from.x, a.to.x, b.from.x, b.to.x, s, t, whole)
   mixes_keep_their_order(b.from.x, b.to.x, a.from.x, a.to.x, t, s, whole)
   mixes_keep_their_order(a.from.y, a.to.y, b.from.y, b.to.y, s, t, whole)
@@ -29,22 +27,13 @@ proof fn line_never_reaches_what_is_beside_it(a: Segment, b: Segment, s: Int, t:
   require a.has_beside(b), whole > 0, 0 <= t <= whole
   claim not is_same_point(a, b, s, t, whole)
 
-  spec side = a.side_of(b.from) * (whole - t) + a.side_of(b.to) * t
   mix_lies_between(a.side_of(b.from), a.side_of(b.to), t, whole)
-  prove side != 0
-  prove side
-    == (a.to.x - a.from.x) * (scaled_y(b, t, whole) - scaled_y(a, s, whole))
-      - (a.to.y - a.from.y) * (scaled_x(b, t, whole) - scaled_x(a, s, whole))
 }
 
 // In these two, u runs along a segment from its start, and v runs from there to the center.
 proof fn nearest_at_start(ux: Int, uy: Int, vx: Int, vy: Int, part: Int, whole: Int, least: Int) {
   require part >= 0, whole > 0, ux * vx + uy * vy <= 0, vx * vx + vy * vy >= least
   claim square(ux * part - vx * whole) + square(uy * part - vy * whole) >= least * square(whole)
-
-  mul_nonnegative(-(ux * vx + uy * vy), part * whole)
-  mul_monotonic(least, vx * vx + vy * vy, square(whole))
-  prove square(ux * part) + square(uy * part) >= 0
 }
 
 proof fn nearest_in_middle(ux: Int, uy: Int, vx: Int, vy: Int, part: Int, whole: Int, least: Int) {

@@ -35,6 +35,8 @@ proof fn step_balances(leg: Segment, step: Segment) {
   spec sb = step.side_of(leg.to)
   spec sp = leg.side_of(step.from)
   spec sq = leg.side_of(step.to)
+
+  // This is the only geometry in the proof. The rest is about signs.
   four_points_balance(leg, step)
   if not leg.crosses(step) and not leg.has_beside(step) and not step.has_beside(leg) {
     apart_means_in_line(leg.from.x, leg.to.x, step.from.x, step.to.x, sa, sb, sp, sq)
@@ -81,6 +83,7 @@ proof fn signs_cancel(a: Int, b: Int, p: Int, q: Int, sa: Int, sb: Int, sp: Int,
   claim can_cancel(product_sign(sb, a - p), product_sign(-sa, b - p), product_sign(-sp, q - p))
   claim can_cancel(product_sign(sb, a - q), product_sign(-sa, b - q), product_sign(sq, p - q))
 
+  // There's one of these for each claim.
   products_cancel(-sa, b - a, sq, p - a, -sp, q - a)
   products_cancel(sb, a - b, sq, p - b, -sp, q - b)
   products_cancel(sb, a - p, -sa, b - p, -sp, q - p)
