@@ -4,6 +4,8 @@
 - The spec doesn't say what the known spot is. Here it's a ship, which is always in the open sea.
 - It doesn't say how wide a gap has to be to be seen. Here it's several times the width of the pen,
   and a more winding coast gets a larger picture rather than narrower gaps.
+- It gives no limits. Markers stop at 26 because they're lettered, fog at 60% because routes need the
+  rest, and the size at 200, which is a poster over a meter wide.
 
 ## Rules that must always hold
 1. The coast is one closed curve, and it never touches itself.
@@ -12,3 +14,14 @@
 4. The key's count is odd exactly when the two ends of its route are on opposite sides.
 5. The key's answers agree with the land that it colors, and with what a reader finds on the puzzle.
 6. The puzzle doesn't give its answers away.
+
+## Other rules
+- A coin decides each marker's side, so now and then they're all on the same one.
+- Markers are lettered from the top of the map down. Each has several shores between it and the map's
+  edge in each of eight directions: at least 2 on the smallest map, and 5 on the usual one.
+- `--fog` is the least that's hidden. The last cloud may hide a little more.
+- Fog never covers the ship or a marker, so with many markers most of it lies around the rim.
+- The key's routes branch from each other, so one may not be the shortest way to its marker.
+- If an island has no room for the markers or the fog, up to seven more are grown before giving up.
+- Both sheets print the seed and the options. A run replaces any files for the same seed in its
+  folder, and saves the key first, so that a failure never leaves a new puzzle without one.
