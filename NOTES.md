@@ -16,7 +16,9 @@
 6. The puzzle doesn't give its answers away.
 
 ## Other rules
-- A coin decides each marker's side, so now and then they're all on the same one.
+- A coin decides each marker's side, so now and then they're all on the same one. A toss is only kept
+  if its opposite would have left room for the markers and the fog too, so neither side is favored.
+  On a crowded map, that keeps the split close to half and half.
 - Markers are lettered from the top of the map down. Each has several shores between it and the map's
   edge in each of eight directions: at least 2 on the smallest map, and 5 on the usual one.
 - `--fog` is the least that's hidden. The last cloud may hide a little more.

@@ -10,7 +10,7 @@ test "fog hides the share that's asked for, and leaves a way to each marker" {
   shore = growth.grow(20, edit rng) else panic("no coast")
   width = growth.map_width(20)
   var chart = Chart.new(shore, width, ship)
-  numbers = markers.place(shore, chart, width, 4, edit rng) else panic("no markers")
+  numbers = markers.place(shore, chart, width, 4, edit rng)?.tossed else panic("no markers")
   landmarks = Landmarks { width, ship_radius: 100, markers: numbers }
   puffs = roll_in(shore, edit chart, landmarks, percent, edit rng) else panic("no fog")
 

@@ -16,34 +16,50 @@ pub const marker_room = 48
 const min_spacing = 200
 const candidates_per_marker = 12
 const min_candidates = 40
+const max_tosses = 20
 
-// Returns the numbers of the markers' waypoints, from the top of the map down, or none if there
-// isn't room for that many.
+// Two sets of waypoints' numbers, each from the top of the map down. A coin decides each marker's
+// side in `tossed`, and `opposite` is where they'd be if every coin had fallen the other way.
+pub data Placement { tossed: List<Int>, opposite: List<Int> }
+
+// Returns none if there isn't room for that many markers. A crowded island has more room on one
+// side than on the other, so a toss that only fits one way round would favor that side.
 pub fn place(
   shore: Coast,
   chart: Chart,
   width: Int,
   count: MarkerCount,
   edit rng: random.Rng,
-) -> List<Int>? {
+) -> Placement? {
   wanted = max(count * candidates_per_marker, min_candidates)
-  candidates = deep_waypoints(shore, chart, width, wanted, edit rng)
+  var candidates = by_side(shore, chart, deep_waypoints(shore, chart, width, wanted, edit rng))
 
-  // A coin decides each marker's side, so that no guess pays and no answer follows from the others.
-  // The candidates themselves lean toward land if the least depth is odd, and sea if it's even.
-  (ashore, at_sea) = by_side(shore, chart, candidates)
-  tosses = List.filled_by(count, _ => rng.chance(0.5))
+  for _ in 0..max_tosses {
+    tosses = List.filled_by(count, _ => rng.chance(0.5))
+    if spread_out(chart, width, candidates, tosses) is some(tossed)
+        and spread_out(chart, width, candidates, tosses.map(toss => not toss)) is some(opposite) {
+      return Placement { tossed, opposite }
+    }
 
-  // The markers are as far apart as will still let them all fit.
+    rng.shuffle(edit candidates.ashore)
+    rng.shuffle(edit candidates.at_sea)
+  }
+
+  none
+}
+
+// Puts a marker ashore for each toss that's true, and at sea for the rest. They're as far apart as
+// will still let them all fit.
+fn spread_out(chart: Chart, width: Int, candidates: Candidates, tosses: [Bool]) -> List<Int>? {
   for spacing in reverse min_spacing..=width / 2 by 20 {
     var chosen = List<Int>()
     for is_ashore in tosses {
-      choices = if is_ashore { ashore } else { at_sea }
+      choices = if is_ashore { candidates.ashore } else { candidates.at_sea }
       number = choices.first_where(choice => is_apart(chart, choice, chosen, spacing)) else break
       chosen.push(number)
     }
 
-    if chosen.size == count {
+    if chosen.size == tosses.size {
       return chosen.sorted_by(number => chart.waypoints[number].spot.y)
     }
   }
@@ -51,10 +67,12 @@ pub fn place(
   none
 }
 
-// Returns the waypoints that are on land, and then the ones that are at sea.
-fn by_side(shore: Coast, chart: Chart, numbers: [Int]) -> (List<Int>, List<Int>) {
+// There are more of these on land if the least depth is odd, and at sea if it's even.
+type Candidates { ashore: List<Int>, at_sea: List<Int> }
+
+fn by_side(shore: Coast, chart: Chart, numbers: [Int]) -> Candidates {
   ashore = numbers.filter(number => sides.is_land(shore, chart.waypoints[number].spot))
-  (ashore, numbers.filter(number => not ashore.has(number)))
+  Candidates { ashore, at_sea: numbers.filter(number => not ashore.has(number)) }
 }
 
 fn is_apart(chart: Chart, number: Int, others: [Int], spacing: Distance) -> Bool {

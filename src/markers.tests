@@ -9,7 +9,7 @@ test "markers are spread out, clear of the shore and well inside the island" {
   width = growth.map_width(20)
   chart = Chart.new(shore, width, ship)
   count = each(1, 12)
-  numbers = place(shore, chart, width, count, edit rng) else panic("no room")
+  numbers = place(shore, chart, width, count, edit rng)?.tossed else panic("no room")
   spots = numbers.map(number => chart.waypoints[number].spot)
 
   expect spots.size == count
@@ -34,9 +34,22 @@ test "always guessing one side doesn't pay" {
   shore = growth.grow(size, edit rng) else panic("no coast")
   chart = Chart.new(shore, width, ship)
   for _ in 0..80 {
-    numbers = place(shore, chart, width, 5, edit rng) else panic("no room")
+    numbers = place(shore, chart, width, 5, edit rng)?.tossed else panic("no room")
     ashore += numbers.count(number => sides.is_land(shore, chart.waypoints[number].spot))
   }
 
   expect 160 <= ashore <= 240  // There were 400 markers.
+}
+
+test "the opposite placement has each marker on the other side" {
+  var rng = random.new(1)
+  shore = growth.grow(12, edit rng) else panic("no coast")
+  width = growth.map_width(12)
+  chart = Chart.new(shore, width, ship)
+  for count in 1..=8 {
+    placement = place(shore, chart, width, count, edit rng) else panic("no room")
+    tossed = by_side(shore, chart, placement.tossed)
+    opposite = by_side(shore, chart, placement.opposite)
+    expect tossed.ashore.size == opposite.at_sea.size and tossed.at_sea.size == opposite.ashore.size
+  }
 }

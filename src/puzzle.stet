@@ -11,6 +11,7 @@ import ./routes
 import ./sides { is_inside, leg_to }
 
 const max_attempts = 8
+const max_fog_rolls = 3
 
 pub type Seed = Int where it >= 0
 pub data Recipe { seed: Seed, size: MapSize, markers: MarkerCount, fog: FogPercent }
@@ -139,16 +140,47 @@ fn attempt(recipe: Recipe, edit rng: random.Rng) -> Puzzle {
   // The island is rounded, so there's always open sea in the map's corners.
   inset = ship_radius(recipe.size) + 25
   ship = Point { x: inset, y: width - inset }
-  var chart = Chart.new(shore, width, ship)
+  chart = Chart.new(shore, width, ship)
+  placement = markers.place(shore, chart, width, recipe.markers, edit rng) else fail Problem.crowded
 
-  numbers = markers.place(shore, chart, width, recipe.markers, edit rng) else fail Problem.crowded
-  for number in numbers {
-    _ = chart.close_around(chart.waypoints[number].spot, markers.marker_radius + 20, spared: number)
+  var fogged = fog_around(placement.tossed, recipe, shore, chart, edit rng)
+
+  // Fog fits more easily around one side's markers. So an island is only kept if the opposite toss
+  // would have made a puzzle too, and then keeping it doesn't favor either answer.
+  _ = fog_around(placement.opposite, recipe, shore, chart, edit rng)
+
+  planned = routes.plan(edit fogged.chart, placement.tossed)
+    else panic("the fog leaves a way to every marker")
+  Puzzle.checked(shore, ship, fogged.puffs, planned)
+    else panic("a planned route broke the puzzle's rules")
+}
+
+// The links under the fog and the markers are closed in `chart`.
+type Fogged { chart: Chart, puffs: List<Puff> }
+
+// Rolls the fog in around markers at these waypoints, and starts over if it gets stuck.
+fn fog_around(
+  numbers: [Int],
+  recipe: Recipe,
+  shore: Coast,
+  clear: Chart,
+  edit rng: random.Rng,
+) -> Fogged {
+  width = growth.map_width(recipe.size)
+  landmarks = fog.Landmarks { width, ship_radius: ship_radius(recipe.size), markers: numbers }
+  for _ in 0..max_fog_rolls {
+    var chart = copy clear
+    for number in numbers {
+      _ = chart.close_around(
+        chart.waypoints[number].spot,
+        markers.marker_radius + 20,
+        spared: number,
+      )
+    }
+
+    puffs = fog.roll_in(shore, edit chart, landmarks, recipe.fog, edit rng) else continue
+    return Fogged { chart, puffs }
   }
 
-  landmarks = fog.Landmarks { width, ship_radius: ship_radius(recipe.size), markers: numbers }
-  puffs =
-    fog.roll_in(shore, edit chart, landmarks, recipe.fog, edit rng) else fail Problem.too_much_fog
-  planned = routes.plan(edit chart, numbers) else panic("the fog leaves a way to every marker")
-  Puzzle.checked(shore, ship, puffs, planned) else panic("a planned route broke the puzzle's rules")
+  fail Problem.too_much_fog
 }
