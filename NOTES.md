@@ -26,4 +26,5 @@
 - The key's routes branch from each other, so one may not be the shortest way to its marker.
 - If an island has no room for the markers or the fog, up to seven more are grown before giving up.
 - Both sheets print the seed and the options. A run replaces any files for the same seed in its
-  folder, and saves the key first, so that a failure never leaves a new puzzle without one.
+  folder. It removes the old puzzle and then saves the key first, so that a failure never leaves a
+  puzzle without its own key.

@@ -33,6 +33,10 @@ fn main() -> u8 {
   folder = options.folder.path()
   {
     io.make_folders(folder)
+
+    // An older puzzle for this seed may have had other options, so it can't stay beside the new
+    // key.
+    io.remove("{folder}/puzzle-{seed}.svg")
     save(folder, "key-{seed}.svg", sheets.key_sheet(recipe, made))
     save(folder, "puzzle-{seed}.svg", sheets.puzzle_sheet(recipe, made))
   } catch e {

@@ -1,5 +1,5 @@
 // These tests run the real main on a simulated machine.
-import server/scenarios { CommandResult, read_file, run_command }
+import server/scenarios { CommandResult, read_file, run_command, write_file }
 
 fn with_tool(scene: fn()) {
   scenarios.run(main, autostart: false, files: [("taken", "")], scene)
@@ -54,5 +54,24 @@ test "a puzzle that can't be made is reported, and nothing is saved" with scenar
     result = run_command("club --size 12 --markers 26 --seed 1")
     expect result.exit_code == 1 and result.stdout == "" and result.stderr.contains("no room")
     expect read_file("club/key-1.svg") is none and read_file("club/puzzle-1.svg") is none
+  })
+}
+
+// The line at the foot of a saved sheet, which gives its seed and options.
+fn footer(path: Str) -> Text? { (try (try read_file(path)).cut_text(">seed ").1).cut('<').0 }
+
+test "whatever goes wrong, a puzzle is never left without its own key" with scenarios {
+  set_time_limit(120s)
+  with_tool(() => {
+    for name in ["key", "puzzle"] {
+      write_file("club/{name}-1.svg", ">seed 1, from an older run<")
+    }
+
+    result = simulate(() => run_command("club --seed 1 --size 12 --markers 2 --fog 0"))
+
+    if footer("club/puzzle-1.svg") is some(options) { expect footer("club/key-1.svg") == options }
+    if result.exit_code == 0 {
+      expect footer("club/puzzle-1.svg") == "1 · size 12 · markers 2 · fog 0"
+    }
   })
 }
