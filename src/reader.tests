@@ -30,12 +30,12 @@ pub fn discs(sheet: Str, id: Str) -> List<Disc> {
   })
 }
 
+pub fn spots(pairs: Str) -> List<Spot> {
+  pairs.words().map(pair => Spot { x: number(pair.cut(',').0), y: number(pair.cut(',').1) })
+}
+
 pub fn lines(sheet: Str, id: Str) -> List<List<Spot>> {
-  group(sheet, id).split_text("points=\"").list()[1..].map(rest => {
-    rest.cut('"').0
-      .words()
-      .map(pair => Spot { x: number(pair.cut(',').0), y: number(pair.cut(',').1) })
-  })
+  group(sheet, id).split_text("points=\"").list()[1..].map(rest => spots(rest.cut('"').0))
 }
 
 pub fn ship(sheet: Str) -> Spot {
@@ -43,15 +43,27 @@ pub fn ship(sheet: Str) -> Spot {
   Spot { x: number(x), y: number(y) }
 }
 
-pub data Answer { letter: Text, is_ashore: Bool, count: Int }
+// The words of each entry in the list under the map, beginning with its letter.
+pub fn entries(sheet: Str) -> List<List<Str>> { entry_markup(sheet).map(entry => words_of(entry)) }
+
+fn words_of(entry: Str) -> List<Str> {
+  entry.split_text("</text>").list()[..3].map(text => text.cut_last('>').1 else "")
+}
+
+fn entry_markup(sheet: Str) -> List<Str> {
+  listing = sheet.cut_text("id=\"answers\"").1 else panic("no answers")
+  copy listing.split_text("<circle").list()[1..]
+}
+
+pub data Answer { letter: Text, fill: Text, is_ashore: Bool, count: Int }
 
 pub fn answers(key: Str) -> List<Answer> {
-  listing = key.cut_text("id=\"answers\"").1 else panic("no answers")
-  listing.split_text("<circle").list()[1..].map(entry => {
-    words = entry.split_text("</text>").map(text => text.cut_last('>').1 else "")
+  entry_markup(key).map(entry => {
+    words = words_of(entry)
     expect words[1] == "ashore" or words[1] == "at sea"
     count = words[2].cut(' ').0.to_int() else panic("no count")
-    Answer { letter: words[0], is_ashore: words[1] == "ashore", count }
+    fill = between(entry, "fill=\"", "\"") else panic("no color")
+    Answer { letter: words[0], fill, is_ashore: words[1] == "ashore", count }
   })
 }
 
@@ -70,6 +82,18 @@ pub fn meetings(from: Spot, to: Spot, line: [Spot]) -> List<Spot> {
   }
 
   found
+}
+
+// Returns true if some part of the line is less than `reach` from the spot.
+pub fn is_near(spot: Spot, line: [Spot], reach: F64) -> Bool {
+  for i in 1..line.size {
+    (dx, dy) = (line[i].x - line[i - 1].x, line[i].y - line[i - 1].y)
+    (x, y) = (spot.x - line[i - 1].x, spot.y - line[i - 1].y)
+    t = ((x * dx + y * dy) / (dx * dx + dy * dy)).clamp(0.0, 1.0)
+    if (x - t * dx) * (x - t * dx) + (y - t * dy) * (y - t * dy) < reach * reach { return true }
+  }
+
+  false
 }
 
 // The reader walks a lattice, which is set askew of whole numbers so that it never lands on a

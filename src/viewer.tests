@@ -1,0 +1,146 @@
+// Works out what a sheet's map looks like, as an SVG viewer would paint it. Like the reader, this
+// calls none of the program's code. It refuses any markup that it doesn't know, which might hide or
+// move what it sees.
+import colors
+import html
+import ./reader { Spot }
+
+const known_tags = ["g", "rect", "circle", "polyline", "polygon", "path", "text"]
+
+const known_attributes = [
+  "id", "fill", "fill-rule", "stroke", "stroke-width", "opacity", "x", "y", "width", "height", "cx",
+  "cy", "r", "points", "d", "font-family", "font-size", "font-weight",
+]
+
+// `attributes` include the ones that it inherits, and a polygon's `line` ends where it began.
+pub data Shape { tag: Text, attributes: Map<Text, Text>, line: List<Spot>, text: Text = "" }
+
+pub fn Shape.get(self, name: Str) -> Text { @attributes.get(name) else "none" }
+
+pub fn Shape.number(self, name: Str) -> F64 {
+  @get(name).to_float() else panic("expected a number")
+}
+
+// The shapes inside the map's frame, from the bottom layer up.
+pub data Picture { width: F64, shapes: List<Shape> }
+
+pub fn map_of(sheet: Str) -> Picture {
+  [_, _, inner] = sheet.split_text("<svg ").list() else panic("expected one map on the page")
+  var groups: List<Map<Text, Text>> = [Map()], shapes = List<Shape>(), width = 0.0
+  for token in html.tokens("<svg {inner}") {
+    match token {
+      :start(tag) if tag.name == "svg" => {
+        ["0", "0", across, down] =
+          (tag.get("viewBox") else "").words().list() else panic("no frame")
+        expect across == down
+        width = across.to_float() else panic("no width")
+      }
+      :start(tag) => {
+        shape = shape_of(tag, groups[groups.size - 1])
+        if not tag.is_self_closing { groups.push(shape.attributes) }
+        if tag.name != "g" { shapes.push(shape) }
+      }
+      :text(text) => if not text.is_blank() { shapes[shapes.size - 1].text.add(text) }
+      :end(name) => {
+        if name == "svg" { break }
+        _ = groups.pop()
+      }
+      :comment(_) => panic("a map has no comments")
+    }
+  }
+
+  Picture { width, shapes }
+}
+
+fn shape_of(tag: html.Tag, take attributes: Map<Text, Text>) -> Shape {
+  expect known_tags.has(tag.name)
+  for (name, value) in tag.attributes {
+    expect known_attributes.has(name) or (name == "transform" and tag.get("id") == "ship")
+    attributes[name] = value
+  }
+
+  var line = reader.spots(tag.get("points") else "")
+  if tag.name == "polygon" { line.push(line[0]) }
+  Shape { tag: tag.name, attributes, line }
+}
+
+// The shapes in the part of the map that has this id.
+pub fn Picture.part(self, id: Str) -> List<Shape> { @shapes.filter(shape => shape.get("id") == id) }
+
+pub fn Shape.center(self) -> Spot { Spot { x: @number("cx"), y: @number("cy") } }
+
+// Returns "stroke" or "fill" if the shape paints the spot. Letters and the ship aren't painted.
+fn Shape.paint_at(self, spot: Spot) -> Text? {
+  pen = if @get("stroke") == "none" { 0.0 } else { @number("stroke-width") / 2.0 }
+  is_filled = @get("fill") != "none"
+  match @tag {
+    "rect" => {
+      expect @get("width") == "100%" and @get("height") == "100%"
+      if is_filled { return "fill" }
+    }
+    "circle" => {
+      beyond_rim = spot.distance(@center()) - @number("r")
+      if beyond_rim.abs() < pen { return "stroke" }
+      if beyond_rim < 0.0 and is_filled { return "fill" }
+    }
+    "polyline" | "polygon" => {
+      if reader.is_near(spot, @line, pen) { return "stroke" }
+      if is_filled {
+        expect @tag == "polygon" and @get("fill-rule") == "evenodd"
+        far_away = Spot { x: -1000.37, y: -2000.91 }
+        if reader.meetings(far_away, spot, @line).size % 2 == 1 { return "fill" }
+      }
+    }
+    else => {}
+  }
+
+  none
+}
+
+// What shows at a spot. Each color is from 0 to 255, and `part` is the id of what's on top.
+pub data Paint { red: F64, green: F64, blue: F64, part: Text = "none", shows_line: Bool = false }
+
+pub fn Paint.brightness(self) -> F64 { 0.3 * @red + 0.6 * @green + 0.1 * @blue }
+
+// A translucent group is painted as a whole, so only its top shape tints what's under the group.
+pub fn Picture.paint_at(self, spot: Spot) -> Paint {
+  var under = Paint { red: 255.0, green: 255.0, blue: 255.0 }, shown = copy under
+  for shape in @shapes {
+    way = shape.paint_at(spot) else continue
+    color = colors.parse(shape.get(way).replace("white", "#ffffff")) else panic("not a color")
+    opacity = if shape.get("opacity") == "none" { 1.0 } else { shape.number("opacity") }
+    shown = Paint {
+      red: under.red + opacity * (F64(color.red()) - under.red),
+      green: under.green + opacity * (F64(color.green()) - under.green),
+      blue: under.blue + opacity * (F64(color.blue()) - under.blue),
+      part: shape.get("id"),
+      shows_line: way == "stroke" or (opacity < 1.0 and under.shows_line),
+    }
+
+    if opacity == 1.0 { under = shown }
+  }
+
+  shown
+}
+
+// Each marker's disc, with the letter that's written on it.
+pub data Pin { letter: Text, center: Spot, radius: F64, fill: Text }
+
+pub fn Picture.pins(self) -> List<Pin> {
+  shapes = @part("markers")
+  shapes.filter(shape => shape.tag == "circle").map(disc => {
+    labels = shapes.filter(shape => {
+      shape.tag == "text"
+        and disc.center().distance(Spot { x: shape.number("x"), y: shape.number("y") })
+          < disc.number("r")
+    })
+
+    expect labels.size == 1 and labels[0].get("fill") != disc.get("fill")
+    Pin {
+      letter: labels[0].text,
+      center: disc.center(),
+      radius: disc.number("r"),
+      fill: disc.get("fill"),
+    }
+  })
+}
