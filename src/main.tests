@@ -7,6 +7,9 @@ fn with_tool(scene: fn()) {
 
 fn saved(path: Str) -> Text { read_file(path) else panic("the file wasn't saved") }
 
+// The line at the foot of a saved sheet, which gives its seed and options.
+fn footer(path: Str) -> Text? { (try (try read_file(path)).cut_text(">seed ").1).cut('<').0 }
+
 test "saves a puzzle and its key, and the same seed makes them again" with scenarios {
   with_tool(() => {
     expect run_command("club --seed 7 --size 16")
@@ -17,6 +20,27 @@ test "saves a puzzle and its key, and the same seed makes them again" with scena
     expect run_command("again --seed 7 --size 16").exit_code == 0
     expect saved("again/puzzle-7.svg") == saved("club/puzzle-7.svg")
     expect saved("again/key-7.svg") == saved("club/key-7.svg")
+  })
+}
+
+// The tests in sheets.tests read the sheets for this same recipe.
+test "the default options save the usual puzzle and its key" with scenarios {
+  set_time_limit(120s)
+  recipe = Recipe { seed: 7, size: 36, markers: 8, fog: 30 }
+  made = puzzle.make(recipe)
+  with_tool(() => {
+    expect run_command("club --seed 7").exit_code == 0
+    expect saved("club/puzzle-7.svg") == sheets.puzzle_sheet(recipe, made)
+    expect saved("club/key-7.svg") == sheets.key_sheet(recipe, made)
+  })
+}
+
+test "both sheets print the seed and the options" with scenarios {
+  with_tool(() => {
+    expect run_command("club --seed 5 --size 14 --markers 3 --fog 20").exit_code == 0
+    for name in ["key", "puzzle"] {
+      expect footer("club/{name}-5.svg") == "5 · size 14 · markers 3 · fog 20"
+    }
   })
 }
 
@@ -56,9 +80,6 @@ test "a puzzle that can't be made is reported, and nothing is saved" with scenar
     expect read_file("club/key-1.svg") is none and read_file("club/puzzle-1.svg") is none
   })
 }
-
-// The line at the foot of a saved sheet, which gives its seed and options.
-fn footer(path: Str) -> Text? { (try (try read_file(path)).cut_text(">seed ").1).cut('<').0 }
 
 test "whatever goes wrong, a puzzle is never left without its own key" with scenarios {
   set_time_limit(120s)

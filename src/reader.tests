@@ -55,6 +55,14 @@ fn entry_markup(sheet: Str) -> List<Str> {
   copy listing.split_text("<circle").list()[1..]
 }
 
+// The page's width and height, and the width of the map's frame on it, in millimeters.
+pub fn millimeters(sheet: Str) -> (F64, F64, F64) {
+  [_, page, map] = sheet.split_text("<svg ").list() else panic("expected one map on the page")
+  width = number(between(page, " width=\"", "mm"))
+  share = number(between(map, " width=\"", "\"")) / number(between(page, "viewBox=\"0 0 ", " "))
+  (width, number(between(page, " height=\"", "mm")), width * share)
+}
+
 pub data Answer { letter: Text, fill: Text, is_ashore: Bool, count: Int }
 
 pub fn answers(key: Str) -> List<Answer> {

@@ -3,11 +3,16 @@ import colors
 import ./reader { Spot }
 import ./viewer
 
+const usual = Recipe { seed: 7, size: 36, markers: 8, fog: 30 }
+
+const poster = Recipe { seed: 5, size: 80, markers: 20, fog: 50 }
+
 const recipes = [
   Recipe { seed: 1, size: 12, markers: 1, fog: 60 },
   Recipe { seed: 2, size: 14, markers: 5, fog: 0 },
   Recipe { seed: 3, size: 18, markers: 8, fog: 45 },
   Recipe { seed: 4, size: 24, markers: 26, fog: 30 },
+  usual,
 ]
 
 fn both_sheets(recipe: Recipe) -> (Text, Text) {
@@ -22,7 +27,7 @@ fn closed_coast(key: Str) -> List<Spot> {
 
 test "a reader who stays out of the fog decides every marker, and agrees with the key" {
   set_time_limit(120s)
-  recipe = each(recipes)
+  recipe = each(recipes[..] + [poster])
   (question, key) = both_sheets(recipe)
   answers = reader.answers(key)
   expect answers.map(answer => answer.letter).join("")
@@ -66,7 +71,8 @@ test "the key's counts and dots are its routes' crossings, and are odd for the l
 }
 
 test "the drawn coast keeps its gaps" {
-  shore = closed_coast(both_sheets(recipes[each(0, 1)]).1)
+  set_time_limit(120s)
+  shore = closed_coast(both_sheets(each(recipes[0], recipes[1], usual)).1)
   var along: List<F64> = [0.0]
   for i in 1..shore.size { along.push(along[i - 1] + shore[i].distance(shore[i - 1])) }
 
@@ -79,7 +85,8 @@ test "the drawn coast keeps its gaps" {
 }
 
 test "the puzzle has no answers in it, and nothing that's under the fog" {
-  (question, key) = both_sheets(recipes[2])
+  set_time_limit(120s)
+  (question, key) = both_sheets(each(recipes[2], usual))
   pins = reader.discs(question, "markers")
   expect pins.all(each => each.fill == pins[0].fill and each.radius == pins[0].radius)
   for giveaway in ["<polygon", "crossing", "routes", land_color, sea_color] {
@@ -177,5 +184,78 @@ test "what a reader has to count shows plainly, and the puzzle's fog hides the r
       if end == closed_coast(key)[0] { continue }
       expect 160.0 < asked.paint_at(end).brightness() < paper.brightness() - 10.0
     }
+  }
+}
+
+test "the puzzle draws just the steps that aren't under the fog, which hides what was asked for" {
+  set_time_limit(120s)
+  recipe = each(recipes)
+  (question, key) = both_sheets(recipe)
+  (shore, puffs) = (closed_coast(key), reader.discs(question, "fog"))
+  is_hidden = shore.map(spot => puffs.any(puff => spot.distance(puff.center) < puff.radius))
+
+  var in_sight = List<(Spot, Spot)>(), drawn = List<(Spot, Spot)>()
+  for i in 1..shore.size {
+    if not (is_hidden[i - 1] and is_hidden[i]) { in_sight.push((shore[i - 1], shore[i])) }
+  }
+
+  for line in reader.lines(question, "coast") {
+    for i in 1..line.size { drawn.push((line[i - 1], line[i])) }
+  }
+
+  expect drawn == in_sight
+
+  percent = 100 * is_hidden[1..].count(each => each) / (shore.size - 1)
+  expect recipe.fog <= percent < recipe.fog + 5
+}
+
+test "markers lie behind 2 shores on the smallest map, and 5 on the usual one" {
+  set_time_limit(120s)
+  (recipe, depth) = each((Recipe { ..usual, size: 12 }, 2), (usual, 5))
+  key = both_sheets(recipe).1
+  (shore, width) = (closed_coast(key), viewer.map_of(key).width)
+  for pin in reader.discs(key, "markers") {
+    (x, y) = (pin.center.x + 1.0, pin.center.y + 1.0)
+    corners = [(0.0, 0.0), (width, 0.0), (0.0, width), (width, width)]
+    for edge in corners[..] + [(x, 0.0), (x, width), (0.0, y), (width, y)] {
+      expect reader.meetings(pin.center, Spot { x: edge.0, y: edge.1 }, shore).size >= depth
+    }
+  }
+}
+
+test "the key's routes cross the shore squarely, and run under no other marker" {
+  set_time_limit(120s)
+  key = both_sheets(each(recipes)).1
+  (shore, pins) = (closed_coast(key), reader.discs(key, "markers"))
+  for i, route in reader.lines(key, "routes") {
+    for other, pin in pins {
+      expect reader.is_near(pin.center, route, pin.radius + 15.0) == (other == i)
+      expect other == i or pin.center.distance(pins[i].center) >= 200.0
+    }
+
+    for at in 1..route.size {
+      (from, to) = (route[at - 1], route[at])
+      for step in 1..shore.size {
+        (p, q) = (shore[step - 1], shore[step])
+        if p.distance(from) > from.distance(to) + 20.0
+            or reader.meetings(from, to, [p, q]).is_empty() {
+          continue
+        }
+
+        along = (to.x - from.x) * (q.x - p.x) + (to.y - from.y) * (q.y - p.y)
+        expect along.abs() <= (54.0).to_radians().cos() * from.distance(to) * p.distance(q)
+      }
+    }
+  }
+}
+
+test "a channel is about 5 mm wide at any size, and the usual page fits A4 and Letter" {
+  set_time_limit(120s)
+  recipe = each(recipes[0], usual)
+  (question, key) = both_sheets(recipe)
+  for sheet in [question, key] {
+    (width, height, frame) = reader.millimeters(sheet)
+    expect 4.75 < 100.0 * frame / viewer.map_of(sheet).width < 5.25
+    expect width <= 210.0 and height <= 279.4
   }
 }
