@@ -37,8 +37,8 @@ fn main() -> u8 {
     // An older puzzle for this seed may have had other options, so it can't stay beside the new
     // key.
     io.remove("{folder}/puzzle-{seed}.svg")
-    save(folder, "key-{seed}.svg", sheets.key_sheet(recipe, made))
-    save(folder, "puzzle-{seed}.svg", sheets.puzzle_sheet(recipe, made))
+    save(folder, "key-{seed}.svg", sheets.key_sheet(made))
+    save(folder, "puzzle-{seed}.svg", sheets.puzzle_sheet(made))
   } catch e {
     return io.report(3, "ashore: {e}")
   }

@@ -13,6 +13,9 @@ import ./sides { is_inside, leg_to }
 const max_attempts = 8
 const max_fog_rolls = 3
 
+// The coast and the routes stay this far inside the frame, which is enough for a marker's disc.
+const frame_margin = 40
+
 pub type Seed = Int where it >= 0
 pub data Recipe { seed: Seed, size: MapSize, markers: MarkerCount, fog: FogPercent }
 
@@ -26,13 +29,18 @@ pub table Problem | message: LogLine {
 // `route` runs from the ship to `spot`, and `crossings` are where it meets the coast.
 pub data Marker { spot: Point, is_ashore: Bool, route: List<Point>, crossings: List<Point> }
 
+// The sheets take the size of the frame and of the ship from `recipe`.
 pub type Puzzle {
+  pub readonly recipe: Recipe,
   pub readonly shore: Coast,
   pub readonly ship: Point,
   pub readonly puffs: List<Puff>,
   pub readonly markers: List<Marker>,
 }
   claim not is_inside(@shore, @ship)
+  claim is_framed(@shore.points, @recipe.size)
+  claim is_ship_in_sight(@ship, @recipe.size, @shore, @puffs)
+  claim every marker in @markers { is_framed(marker.route, @recipe.size) }
   claim every marker in @markers { can_be_decided(marker, @shore, @ship, @puffs) }
   claim every marker in @markers { is_answered(marker, @shore, @ship) }
 
@@ -57,6 +65,24 @@ spec fn is_answered(marker: Marker, shore: Coast, ship: Point) -> Bool {
     and marker.is_ashore == is_inside(shore, marker.spot)
 }
 
+fn is_in_frame(point: Point, margin: Int, size: MapSize) -> Bool {
+  margin <= min(point.x, point.y) and max(point.x, point.y) <= growth.map_width(size) - margin
+}
+
+fn is_framed(points: [Point], size: MapSize) -> Bool {
+  points.all(point => is_in_frame(point, frame_margin, size))
+}
+
+// The ship's whole picture is on the map. It hides none of the coast, and the fog stays off it.
+fn is_ship_in_sight(ship: Point, size: MapSize, shore: Coast, puffs: [Puff]) -> Bool {
+  radius = ship_radius(size)
+  is_in_frame(ship, radius, size)
+    and puffs.all(
+      puff => not ship.is_within(puff.radius + radius + fog.route_clearance, puff.center)
+    )
+    and every i in 0..shore.points.size { shore.step(i).keeps_away(ship, radius) }
+}
+
 fn is_off_shoreline(spot: Point, shore: Coast) -> Bool {
   every i in 0..shore.points.size { shore.step(i).keeps_away(spot, markers.marker_room) }
 }
@@ -67,8 +93,10 @@ fn avoids_fog(route: [Point], puffs: [Puff]) -> Bool {
   }
 }
 
-// Returns none unless the ship is at sea, and every route is one that a reader could count along.
+// Returns none unless everything is in the frame, the ship is at sea and in plain sight, and every
+// route is one that a reader could count along.
 fn Puzzle.checked(
+  recipe: Recipe,
   take shore: Coast,
   ship: Point,
   take puffs: List<Puff>,
@@ -76,18 +104,19 @@ fn Puzzle.checked(
 ) -> Puzzle? {
   claim if result is some(puzzle) { puzzle.markers.size == planned.size }
 
-  if sides.is_land(shore, ship) { return none }
+  if sides.is_land(shore, ship) or not is_framed(shore.points, recipe.size) { return none }
+  if not is_ship_in_sight(ship, recipe.size, shore, puffs) { return none }
 
   var answered = List<Marker>()
   for route in planned {
-    if route.size < 2 or route[0] != ship { return none }
+    if route.size < 2 or route[0] != ship or not is_framed(route, recipe.size) { return none }
     spot = route[route.size - 1]
     if not is_off_shoreline(spot, shore) or not avoids_fog(route, puffs) { return none }
     crossings = try sides.crossings(shore, route)
     answered.push(Marker { spot, is_ashore: sides.is_land(shore, spot), route, crossings })
   }
 
-  Puzzle { shore, ship, puffs, markers: answered }
+  Puzzle { recipe, shore, ship, puffs, markers: answered }
 }
 
 // Wherever a reader stops along a route, they're outside every puff of fog, with room to spare.
@@ -108,6 +137,22 @@ pub proof fn no_route_enters_fog(
 
   prove avoids_fog(marker.route, made.puffs)
   geometry.no_point_comes_closer(leg, puff.center, puff.radius + 55, part, whole)
+}
+
+// Nothing that a reader needs is cut off by the frame, which runs from 0 to the map's width.
+pub proof fn nothing_leaves_the_frame(made: Puzzle, marker: Marker, point: Point) {
+  require made.markers.has(marker)
+  require made.shore.points.has(point) or marker.route.has(point) or point == marker.spot
+
+  spec width = growth.map_width(made.recipe.size)
+  claim 40 <= point.x <= width - 40 and 40 <= point.y <= width - 40
+}
+
+// There's clear water between the ship's picture and every puff of fog.
+pub proof fn no_fog_touches_the_ship(made: Puzzle, puff: Puff) {
+  require made.puffs.has(puff)
+  claim square(made.ship.x - puff.center.x) + square(made.ship.y - puff.center.y)
+    >= square(ship_radius(made.recipe.size) + puff.radius + 55)
 }
 
 // A reader who trusts the key's count never gets a different answer from the one that it prints.
@@ -151,8 +196,8 @@ fn attempt(recipe: Recipe, edit rng: random.Rng) -> Puzzle {
 
   planned = routes.plan(edit fogged.chart, placement.tossed)
     else panic("the fog leaves a way to every marker")
-  Puzzle.checked(shore, ship, fogged.puffs, planned)
-    else panic("a planned route broke the puzzle's rules")
+  Puzzle.checked(recipe, shore, ship, fogged.puffs, planned)
+    else panic("the plan broke one of the puzzle's rules")
 }
 
 // The links under the fog and the markers are closed in `chart`.

@@ -1,11 +1,13 @@
 import ./shapes { circle, valid }
 
-const ship = Point { x: 100, y: 1001 }
+// This map is 2040 wide, and the ship's picture reaches 102 from its spot.
+const plain = Recipe { seed: 0, size: 16, markers: 1, fog: 0 }
+const ship = Point { x: 110, y: 1001 }
 const middle = Point { x: 1000, y: 1002 }
 const far_side = Point { x: 1900, y: 1004 }
 
 fn on_round_island(start: Point, take puffs: List<Puff>, planned: [List<Point>]) -> Puzzle? {
-  Puzzle.checked(valid(circle(300.0)), start, puffs, planned)
+  Puzzle.checked(plain, valid(circle(300.0)), start, puffs, planned)
 }
 
 test "one crossing leads ashore, and two lead back to sea" {
@@ -32,6 +34,28 @@ test "a route is refused if it starts elsewhere, ends on the shoreline or grazes
 }
 
 test "a ship on land is refused" { expect on_round_island(middle, [], [[middle, ship]]) is none }
+
+test "a coast, a route or a marker that's too near the frame is refused" {
+  (corner, is_kept) = each((2000, true), (2001, false), (40, true), (39, false))
+  for point in [Point { x: corner, y: 501 }, Point { x: 501, y: corner }] {
+    expect (on_round_island(ship, [], [[ship, point]]) is not none) == is_kept
+    expect (on_round_island(ship, [], [[ship, point, middle]]) is not none) == is_kept
+  }
+
+  corner_ship = Point { x: 110, y: 110 }
+  expect Puzzle.checked(plain, valid(circle(955.0)), corner_ship, [], []) is not none
+  expect Puzzle.checked(plain, valid(circle(965.0)), corner_ship, [], []) is none
+}
+
+test "a ship is refused if its picture is off the map, over the coast or near the fog" {
+  for (x, is_kept) in [(101, false), (102, true), (595, true), (600, false)] {
+    expect (on_round_island(Point { x, y: 1001 }, [], []) is not none) == is_kept
+  }
+
+  center = Point { x: 110, y: 1301 }
+  expect on_round_island(ship, [Puff { center, radius: 143 }], [[ship, middle]]) is not none
+  expect on_round_island(ship, [Puff { center, radius: 144 }], [[ship, middle]]) is none
+}
 
 test "the smallest map has room for the usual markers and fog" {
   puzzle = make(Recipe { seed: each(0, 1, 2, Int.max_value()), size: 12, markers: 8, fog: 30 })

@@ -54,9 +54,15 @@ fn question_sheet(
   )
 }
 
-pub fn puzzle_sheet(recipe: Recipe, made: Puzzle) -> Text {
+pub fn puzzle_sheet(made: Puzzle) -> Text {
   spots = made.markers.map(marker => marker.spot)
-  question_sheet(recipe, stretches_in_sight(made.shore, made.puffs), made.ship, made.puffs, spots)
+  question_sheet(
+    made.recipe,
+    stretches_in_sight(made.shore, made.puffs),
+    made.ship,
+    made.puffs,
+    spots,
+  )
 }
 
 // What's under the fog is left out of the file, so that nobody can lift the fog in an editor.
@@ -73,7 +79,7 @@ fn stretches_in_sight(shore: Coast, puffs: [Puff]) -> List<List<Point>> {
   stretches
 }
 
-pub fn key_sheet(recipe: Recipe, made: Puzzle) -> Text {
+pub fn key_sheet(made: Puzzle) -> Text {
   var lines = List<Html>(), dots = List<Html>(), pins = List<Html>(), answers = List<Html>()
   var dotted = Set<Point>()
   for i, marker in made.markers {
@@ -102,11 +108,11 @@ pub fn key_sheet(recipe: Recipe, made: Puzzle) -> Text {
     {clouds(made.puffs, 0.62)}
     <g id="routes" fill="none" stroke="{route_color}" stroke-width="14">{lines}</g>
     <g id="crossings" stroke="{route_color}" stroke-width="8">{dots}</g>
-    {ship_picture(made.ship, recipe)}
+    {ship_picture(made.ship, made.recipe)}
     <g id="markers">{pins}</g>
     """
   page(
-    recipe,
+    made.recipe,
     "Ashore or at Sea: the Key",
     [
       "Each crossing changes sides: a solid dot steps ashore, and a hollow one puts back to sea.",

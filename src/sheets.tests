@@ -17,7 +17,7 @@ const recipes = [
 
 fn both_sheets(recipe: Recipe) -> (Text, Text) {
   made = puzzle.make(recipe) catch _ { panic("no puzzle was made") }
-  (puzzle_sheet(recipe, made), key_sheet(recipe, made))
+  (puzzle_sheet(made), key_sheet(made))
 }
 
 fn closed_coast(key: Str) -> List<Spot> {
@@ -257,5 +257,16 @@ test "a channel is about 5 mm wide at any size, and the usual page fits A4 and L
     (width, height, frame) = reader.millimeters(sheet)
     expect 4.75 < 100.0 * frame / viewer.map_of(sheet).width < 5.25
     expect width <= 210.0 and height <= 279.4
+  }
+}
+
+test "the frame, the ship and the markers are drawn at the sizes that were checked" {
+  set_time_limit(120s)
+  recipe = each(recipes[0], usual)
+  (question, key) = both_sheets(recipe)
+  for picture in [viewer.map_of(question), viewer.map_of(key)] {
+    expect picture.width == F64(growth.map_width(recipe.size))
+    expect 0.9 < picture.ship_reach() / F64(puzzle.ship_radius(recipe.size)) <= 1.0
+    expect picture.pins().all(pin => 30.0 <= pin.radius <= 40.0)
   }
 }

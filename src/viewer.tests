@@ -144,3 +144,50 @@ pub fn Picture.pins(self) -> List<Pin> {
     }
   })
 }
+
+// How far the ship's picture reaches from its spot, counting the width of the pen.
+pub fn Picture.ship_reach(self) -> F64 {
+  var reach = 0.0
+  for shape in @part("ship") {
+    digits = (shape.get("transform").cut_text("scale(").1 else "").trim_suffix(")")
+    scale = digits.to_float() else panic("no scale")
+    for spot in path_spots(shape.get("d")) {
+      reach = max(reach, scale * (spot.x.hypot(spot.y) + shape.number("stroke-width") / 2.0))
+    }
+  }
+
+  reach
+}
+
+// A path's corners, and points all along its curves.
+fn path_spots(path: Str) -> List<Spot> {
+  var spaced = path.replace("-", " -")
+  for command in ["M", "L", "l", "H", "V", "Q", "q", "z"] {
+    spaced = spaced.replace(command, ";{command} ")
+  }
+
+  var spots = List<Spot>(), at = Spot { x: 0.0, y: 0.0 }
+  for piece in spaced.split(';').list()[1..] {
+    (command, rest) = piece.cut(' ')
+    numbers = (rest else "").words().map(word => word.to_float() else panic("an unknown command"))
+    (x, y) = if command == command.lower_ascii() { (at.x, at.y) } else { (0.0, 0.0) }
+    match (command, numbers[..]) {
+      ("M" | "L" | "l", [a, b]) => spots.push(Spot { x: x + a, y: y + b })
+      ("H", [a]) => spots.push(Spot { x: a, y: at.y })
+      ("V", [b]) => spots.push(Spot { x: at.x, y: b })
+      ("Q" | "q", [a, b, c, d]) => for step in 1..=10 {
+        (t, u) = (F64(step) / 10.0, 1.0 - F64(step) / 10.0)
+        spots.push(Spot {
+          x: u * u * at.x + 2.0 * u * t * (x + a) + t * t * (x + c),
+          y: u * u * at.y + 2.0 * u * t * (y + b) + t * t * (y + d),
+        })
+      }
+      ("z", []) => {}
+      else => panic("an unknown command")
+    }
+
+    at = spots[spots.size - 1]
+  }
+
+  spots
+}
