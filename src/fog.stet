@@ -1,11 +1,13 @@
 // Rolls banks of fog over the map, a cloud at a time, and leaves out any cloud that would cut a
 // marker off from the ship.
+part proofs/fog
+
 import graph
 import math { tau }
 import random
 import ./chart { Chart, from_ship }
 import ./coast { Coast }
-import ./geometry { Point, Segment }
+import ./geometry { Point, Segment, square }
 
 // The share of the coast to hide. Beyond this, the routes and markers often need all that's left.
 pub type FogPercent = Int where 0 <= it <= 60
@@ -23,6 +25,17 @@ type Radius = Int where 1 <= it <= 5000
 
 pub fn Puff.covers(self, point: Point) -> Bool { point.is_within(@radius, @center) }
 
+pub spec fn is_hidden(point: Point, puffs: [Puff]) -> Bool {
+  any puff in puffs {
+    square(point.x - puff.center.x) + square(point.y - puff.center.y) < square(puff.radius)
+  }
+}
+
+// At least this percentage of the coast's points are inside a puff.
+pub spec fn hides(puffs: [Puff], percent: Int, shore: Coast) -> Bool {
+  100 * shore.points.count(point => is_hidden(point, puffs)) >= percent * shore.points.size
+}
+
 // What the fog has to leave in sight. `markers` are the numbers of waypoints.
 pub data Landmarks { width: Int, ship_radius: Int, markers: List<Int> }
 
@@ -35,12 +48,16 @@ pub fn roll_in(
   percent: FogPercent,
   edit rng: random.Rng,
 ) -> List<Puff>? {
+  claim if result is some(puffs) { hides(puffs, percent, shore) }
+
   var paths = try paths_to(chart, landmarks.markers)
   var puffs = List<Puff>(), in_sight = copy shore.points
   max_in_sight = shore.points.size * (100 - percent) / 100
   cloud_radius = F64(landmarks.width) / 40.0 + 40.0
 
   for bank in 0..max_banks {
+    invariant in_sight == unhidden(shore.points, puffs)
+
     // The first banks lie across the straight lines from the ship to the markers.
     start = if landmarks.markers.get(bank) is some(marker) {
       line = Segment { from: chart.waypoints[0].spot, to: chart.waypoints[marker].spot }
@@ -51,11 +68,15 @@ pub fn roll_in(
 
     var x = F64(start.x), y = F64(start.y), heading = tau * rng.float()
     for _ in 0..clouds_per_bank {
+      invariant in_sight == unhidden(shore.points, puffs)
+
+      proof the_rest_is_hidden(shore.points, puffs)
       if in_sight.size <= max_in_sight { return puffs }
 
       cloud = cloud_at(x, y, cloud_radius * (0.75 + 0.4 * rng.float()), landmarks.width, edit rng)
       if not settle(cloud, edit chart, landmarks, edit paths) { break }
-      in_sight.retain(point => not cloud.any(puff => puff.covers(point)))
+      proof clouds_add_up(shore.points, puffs, cloud)
+      drop_hidden(edit in_sight, cloud)
       puffs.extend(cloud)
 
       heading += rng.float() - 0.5
@@ -65,6 +86,12 @@ pub fn roll_in(
   }
 
   none
+}
+
+fn drop_hidden(edit points: List<Point>, cloud: [Puff]) {
+  claim points == unhidden(old points, cloud)
+
+  points.retain(point => not cloud.any(puff => puff.covers(point)))
 }
 
 // One large puff, with smaller ones around its edge. Any that would be off the map are left out.

@@ -31,6 +31,8 @@ pub fn place(
   count: MarkerCount,
   edit rng: random.Rng,
 ) -> Placement? {
+  claim if result is some(placement) { placement.tossed.size == count }
+
   wanted = max(count * candidates_per_marker, min_candidates)
   var candidates = by_side(shore, chart, deep_waypoints(shore, chart, width, wanted, edit rng))
 

@@ -102,7 +102,12 @@ fn Puzzle.checked(
   take puffs: List<Puff>,
   planned: [List<Point>],
 ) -> Puzzle? {
-  claim if result is some(puzzle) { puzzle.markers.size == planned.size }
+  claim if result is some(puzzle) {
+    puzzle.recipe == recipe
+      and puzzle.shore == old shore
+      and puzzle.puffs == old puffs
+      and puzzle.markers.size == planned.size
+  }
 
   if sides.is_land(shore, ship) or not is_framed(shore.points, recipe.size) { return none }
   if not is_ship_in_sight(ship, recipe.size, shore, puffs) { return none }
@@ -163,9 +168,18 @@ pub proof fn odd_means_ashore(made: Puzzle) {
 // The ship is drawn within this distance of its spot.
 pub fn ship_radius(size: MapSize) -> Int { 70 + 2 * size }
 
+// The puzzle has the size, the number of markers and at least the fog that were asked for.
+spec fn follows(made: Puzzle, recipe: Recipe) -> Bool {
+  made.recipe == recipe
+    and made.markers.size == recipe.markers
+    and fog.hides(made.puffs, recipe.fog, made.shore)
+}
+
 // If one island has no room for the markers and the fog, this grows another. If none has, it fails
 // with whatever stopped the one that got furthest.
 pub fn make(recipe: Recipe) -> Puzzle {
+  claim if succeeds { follows(result, recipe) }
+
   var furthest = Problem.no_coast
   for number in 1..=max_attempts {
     var rng = random.stream(recipe.seed, number)
@@ -179,6 +193,8 @@ pub fn make(recipe: Recipe) -> Puzzle {
 }
 
 fn attempt(recipe: Recipe, edit rng: random.Rng) -> Puzzle {
+  claim if succeeds { follows(result, recipe) }
+
   shore = growth.grow(recipe.size, edit rng) else fail Problem.no_coast
   width = growth.map_width(recipe.size)
 
@@ -211,6 +227,8 @@ fn fog_around(
   clear: Chart,
   edit rng: random.Rng,
 ) -> Fogged {
+  claim if succeeds { fog.hides(result.puffs, recipe.fog, shore) }
+
   width = growth.map_width(recipe.size)
   landmarks = fog.Landmarks { width, ship_radius: ship_radius(recipe.size), markers: numbers }
   for _ in 0..max_fog_rolls {

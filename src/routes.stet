@@ -15,6 +15,8 @@ type Branch { spots: List<Point>, cost: Int }
 
 // Returns the corners of a route from the ship to each marker, or none if one is cut off.
 pub fn plan(edit chart: Chart, markers: [Int]) -> List<List<Point>>? {
+  claim if result is some(routes) { routes.size == markers.size }
+
   var tree = Map.of_pairs([(0, Branch { spots: [chart.waypoints[0].spot], cost: 0 })])
   var routes = List<List<Point>>()
   for marker in markers {
