@@ -18,6 +18,31 @@ const candidates_per_marker = 12
 const min_candidates = 40
 const max_tosses = 20
 
+// The fewest shores between a marker and the map's edge: 2 on the smallest map, and 5 on the usual
+// one, which is 4040 wide. It's written apart from `min_depth`, so that one slip can't change both.
+pub spec fn promised_depth(width: Int) -> Int { max(2, width / 800) }
+
+// The edge is at one of the map's four corners, or straight across from the spot, give or take one.
+spec fn is_way_out(spot: Point, edge: Point, width: Int) -> Bool {
+  ((edge.x == 0 or edge.x == width) and (edge.y == 0 or edge.y == width or edge.y == spot.y + 1))
+    or (edge.x == spot.x + 1 and (edge.y == 0 or edge.y == width))
+}
+
+pub spec fn lies_deep(spot: Point, shore: Coast, width: Int) -> Bool {
+  every edge: Point {
+    if is_way_out(spot, edge, width) {
+      sides.shores_crossed(shore, Segment { from: spot, to: edge }, shore.points.size)
+        >= promised_depth(width)
+    }
+  }
+}
+
+pub spec fn are_deep(numbers: [Int], chart: Chart, shore: Coast, width: Int) -> Bool {
+  every number in numbers {
+    0 <= number < chart.waypoints.size and lies_deep(chart.waypoints[number].spot, shore, width)
+  }
+}
+
 // Two sets of waypoints' numbers, each from the top of the map down. A coin decides each marker's
 // side in `tossed`, and `opposite` is where they'd be if every coin had fallen the other way.
 pub data Placement { tossed: List<Int>, opposite: List<Int> }
@@ -31,7 +56,9 @@ pub fn place(
   count: MarkerCount,
   edit rng: random.Rng,
 ) -> Placement? {
-  claim if result is some(placement) { placement.tossed.size == count }
+  claim if result is some(placement) {
+    placement.tossed.size == count and are_deep(placement.tossed, chart, shore, width)
+  }
 
   wanted = max(count * candidates_per_marker, min_candidates)
   var candidates = by_side(shore, chart, deep_waypoints(shore, chart, width, wanted, edit rng))
@@ -53,6 +80,12 @@ pub fn place(
 // Puts a marker ashore for each toss that's true, and at sea for the rest. They're as far apart as
 // will still let them all fit.
 fn spread_out(chart: Chart, width: Int, candidates: Candidates, tosses: [Bool]) -> List<Int>? {
+  claim if result is some(numbers) {
+    numbers.size == tosses.size and every number in numbers {
+      candidates.ashore.has(number) or candidates.at_sea.has(number)
+    }
+  }
+
   for spacing in reverse min_spacing..=width / 2 by 20 {
     var chosen = List<Int>()
     for is_ashore in tosses {
@@ -90,6 +123,8 @@ fn deep_waypoints(
   count: Int,
   edit rng: random.Rng,
 ) -> List<Int> {
+  claim are_deep(result, chart, shore, width)
+
   var numbers = List.filled_by(chart.waypoints.size, number => number)
   rng.shuffle(edit numbers)
 
@@ -112,6 +147,8 @@ fn min_depth(width: Int) -> Int { max(2, width / (8 * coast.channel_width)) }
 // Looks toward each corner of the map, and at each of its edges. Those lines are off square by one,
 // since a level one would nearly always go through some point of the coast, and have no count.
 fn is_deep(shore: Coast, width: Int, spot: Point) -> Bool {
+  claim if result { lies_deep(spot, shore, width) }
+
   for x in [0, spot.x + 1, width] {
     for y in [0, spot.y + 1, width] {
       if 0 < x < width and 0 < y < width { continue }

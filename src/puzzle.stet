@@ -107,6 +107,7 @@ fn Puzzle.checked(
       and puzzle.shore == old shore
       and puzzle.puffs == old puffs
       and puzzle.markers.size == planned.size
+      and every i in 0..planned.size { planned[i].last() == puzzle.markers[i].spot }
   }
 
   if sides.is_land(shore, ship) or not is_framed(shore.points, recipe.size) { return none }
@@ -175,10 +176,16 @@ spec fn follows(made: Puzzle, recipe: Recipe) -> Bool {
     and fog.hides(made.puffs, recipe.fog, made.shore)
 }
 
+spec fn has_deep_markers(made: Puzzle) -> Bool {
+  every marker in made.markers {
+    markers.lies_deep(marker.spot, made.shore, growth.map_width(made.recipe.size))
+  }
+}
+
 // If one island has no room for the markers and the fog, this grows another. If none has, it fails
 // with whatever stopped the one that got furthest.
 pub fn make(recipe: Recipe) -> Puzzle {
-  claim if succeeds { follows(result, recipe) }
+  claim if succeeds { follows(result, recipe) and has_deep_markers(result) }
 
   var furthest = Problem.no_coast
   for number in 1..=max_attempts {
@@ -193,7 +200,7 @@ pub fn make(recipe: Recipe) -> Puzzle {
 }
 
 fn attempt(recipe: Recipe, edit rng: random.Rng) -> Puzzle {
-  claim if succeeds { follows(result, recipe) }
+  claim if succeeds { follows(result, recipe) and has_deep_markers(result) }
 
   shore = growth.grow(recipe.size, edit rng) else fail Problem.no_coast
   width = growth.map_width(recipe.size)
@@ -227,7 +234,9 @@ fn fog_around(
   clear: Chart,
   edit rng: random.Rng,
 ) -> Fogged {
-  claim if succeeds { fog.hides(result.puffs, recipe.fog, shore) }
+  claim if succeeds {
+    fog.hides(result.puffs, recipe.fog, shore) and result.chart.waypoints == clear.waypoints
+  }
 
   width = growth.map_width(recipe.size)
   landmarks = fog.Landmarks { width, ship_radius: ship_radius(recipe.size), markers: numbers }

@@ -15,7 +15,10 @@ type Branch { spots: List<Point>, cost: Int }
 
 // Returns the corners of a route from the ship to each marker, or none if one is cut off.
 pub fn plan(edit chart: Chart, markers: [Int]) -> List<List<Point>>? {
-  claim if result is some(routes) { routes.size == markers.size }
+  claim if result is some(routes) {
+    routes.size == markers.size
+      and every i in 0..routes.size { routes[i].last() == chart.waypoints.get(markers[i])?.spot }
+  }
 
   var tree = Map.of_pairs([(0, Branch { spots: [chart.waypoints[0].spot], cost: 0 })])
   var routes = List<List<Point>>()
@@ -38,6 +41,7 @@ pub fn plan(edit chart: Chart, markers: [Int]) -> List<List<Point>>? {
       tree[node] = branch
     }
 
+    if branch.spots.last() != chart.waypoints[marker].spot { panic("a path ends at its goal") }
     routes.push(branch.spots)
   }
 
