@@ -129,3 +129,21 @@ pub proof fn leaves_wide_gaps(coast: Coast, i: Int, j: Int) {
 
   prove is_clear_after(coast.points, i)
 }
+
+// Each step ends where the next begins, all the way round. It's at most 16 long, and the next one
+// turns from it by 45 degrees at most.
+pub proof fn is_closed_and_smooth(coast: Coast, i: Int, j: Int, k: Int) {
+  require 0 <= i < coast.points.size
+  require j == if i == coast.points.size - 1 { 0 } else { i + 1 }
+  require k == if j == coast.points.size - 1 { 0 } else { j + 1 }
+
+  spec step = Segment { from: coast.points[i], to: coast.points[j] }
+  spec next = Segment { from: coast.points[j], to: coast.points[k] }
+  claim coast.step(i) == step and step.squared_length() <= 16 * 16
+  claim step.dot(next) > 0
+    and 2 * geometry.square(step.dot(next)) >= step.squared_length() * next.squared_length()
+
+  prove is_smooth_at(coast.points, i)
+  prove step == step_at(coast.points, i)
+    and next == step_at(coast.points, next_index(coast.points, i))
+}

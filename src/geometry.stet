@@ -120,6 +120,16 @@ pub proof fn missing_segments_share_no_point(a: Segment, b: Segment, s: Int, t: 
   }
 }
 
+// Two segments that cross do meet, at a point that's between the ends of each.
+pub proof fn crossing_segments_share_a_point(a: Segment, b: Segment) {
+  require a.crosses(b)
+
+  spec s = b.side_of(a.from).abs()
+  spec t = a.side_of(b.from).abs()
+  spec whole = (b.side_of(a.from) - b.side_of(a.to)).abs()
+  claim 0 < s < whole and 0 < t < whole and is_same_point(a, b, s, t, whole)
+}
+
 // Wherever you stop along a segment that keeps away from a center, you're that far from it.
 pub proof fn no_point_comes_closer(
   segment: Segment,

@@ -145,6 +145,23 @@ pub proof fn no_route_enters_fog(
   geometry.no_point_comes_closer(leg, puff.center, puff.radius + 55, part, whole)
 }
 
+// No part of the shore comes within 48 of a marker, so a marker's disc never hides any.
+pub proof fn no_shore_runs_under_a_marker(
+  made: Puzzle,
+  marker: Marker,
+  i: Int,
+  part: Int,
+  whole: Int,
+) {
+  require made.markers.has(marker), 0 <= i < made.shore.points.size, whole > 0, 0 <= part <= whole
+  claim scaled_squared_distance(made.shore.step(i), part, whole, marker.spot)
+    >= square(48) * square(whole)
+
+  prove is_off_shoreline(marker.spot, made.shore)
+
+  geometry.no_point_comes_closer(made.shore.step(i), marker.spot, 48, part, whole)
+}
+
 // Nothing that a reader needs is cut off by the frame, which runs from 0 to the map's width.
 pub proof fn nothing_leaves_the_frame(made: Puzzle, marker: Marker, point: Point) {
   require made.markers.has(marker)

@@ -6,6 +6,13 @@ import ./geometry { Point, Segment }
 
 // Returns true if the step lies across the line that runs due east from the point.
 fn is_east_of(step: Segment, point: Point) -> Bool {
+  // The step is level with the point when it's `part / whole` of the way along.
+  spec part = (point.y - step.from.y).abs()
+  spec whole = (step.to.y - step.from.y).abs()
+  claim result
+    == (min(step.from.y, step.to.y) <= point.y < max(step.from.y, step.to.y)
+      and geometry.scaled_x(step, part, whole) > point.x * whole)
+
   (step.from.y <= point.y < step.to.y and step.side_of(point) > 0)
     or (step.to.y <= point.y < step.from.y and step.side_of(point) < 0)
 }

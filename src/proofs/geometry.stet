@@ -1,4 +1,4 @@
-// The algebra behind the two lemmas that end geometry.stet.
+// The algebra behind the lemmas that end geometry.stet.
 part of geometry
 
 proof fn mix_lies_between(first: Int, second: Int, part: Int, whole: Int) {
