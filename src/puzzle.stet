@@ -203,6 +203,7 @@ spec fn has_deep_markers(made: Puzzle) -> Bool {
 // with whatever stopped the one that got furthest.
 pub fn make(recipe: Recipe) -> Puzzle {
   claim if succeeds { follows(result, recipe) and has_deep_markers(result) }
+  claim if fails { attempt.calls.size == 8 }
 
   var furthest = Problem.no_coast
   for number in 1..=max_attempts {

@@ -55,7 +55,7 @@ fn question_sheet(
 }
 
 pub fn puzzle_sheet(made: Puzzle) -> Text {
-  spots = made.markers.map(marker => marker.spot)
+  spots = marker_spots(made)
   question_sheet(
     made.recipe,
     stretches_in_sight(made.shore, made.puffs),
@@ -63,6 +63,19 @@ pub fn puzzle_sheet(made: Puzzle) -> Text {
     made.puffs,
     spots,
   )
+}
+
+fn marker_spots(made: Puzzle) -> List<Point> { made.markers.map(marker => marker.spot) }
+
+// Two puzzles that look alike outside the fog have the very same sheet, whatever their answers,
+// their routes and the coast under the fog may be.
+pub proof fn keeps_its_answers_hidden(a: Puzzle, b: Puzzle) {
+  require a.recipe == b.recipe, a.ship == b.ship, a.puffs == b.puffs
+  require marker_spots(a) == marker_spots(b)
+  require stretches_in_sight(a.shore, a.puffs) == stretches_in_sight(b.shore, b.puffs)
+  claim if puzzle_sheet(a) returns first {
+    if puzzle_sheet(b) returns second { first == second }
+  }
 }
 
 // What's under the fog is left out of the file, so that nobody can lift the fog in an editor.
