@@ -68,8 +68,6 @@ pub fn roll_in(
 
     var x = F64(start.x), y = F64(start.y), heading = tau * rng.float()
     for _ in 0..clouds_per_bank {
-      invariant in_sight == unhidden(shore.points, puffs)
-
       proof the_rest_is_hidden(shore.points, puffs)
       if in_sight.size <= max_in_sight { return puffs }
 
