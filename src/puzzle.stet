@@ -220,6 +220,13 @@ pub fn make(recipe: Recipe) -> Puzzle {
 fn attempt(recipe: Recipe, edit rng: random.Rng) -> Puzzle {
   claim if succeeds { follows(result, recipe) and has_deep_markers(result) }
 
+  // No puzzle is kept unless there was fog for the opposite toss as well.
+  claim if succeeds {
+    any markers.place returned placed {
+      placed is some(placement) and fog_around(numbers: placement.opposite) returned _
+    }
+  }
+
   shore = growth.grow(recipe.size, edit rng) else fail Problem.no_coast
   width = growth.map_width(recipe.size)
 
