@@ -6,6 +6,10 @@
   and a more winding coast gets a larger picture rather than narrower gaps.
 - It gives no limits. Markers stop at 26 because they're lettered, fog at 60% because routes need the
   rest, and the size at 200, which is a poster over a meter wide.
+- It doesn't say how little a guess should pay. Land and sea are equally likely over all the markers,
+  but the outermost spots that are deep enough tend to be on one side. So the first and last letters
+  are ashore about 60% of the time on the usual map, and under a third of the time at size 12.
+  Evening that out would take another way to place markers, and would change every seed's puzzle.
 
 ## Rules that must always hold
 1. The coast is one closed curve, and it never touches itself.
@@ -14,11 +18,13 @@
 4. The key's count is odd exactly when the two ends of its route are on opposite sides.
 5. The key's answers agree with the land that it colors, and with what a reader finds on the puzzle.
 6. The puzzle doesn't give its answers away.
+7. The coast, the ship, the markers and the routes are inside the map's frame.
 
 ## Other rules
 - A coin decides each marker's side, so now and then they're all on the same one. A toss is only kept
   if its opposite would have left room for the markers and the fog too, so neither side is favored.
-  On a crowded map, that keeps the split close to half and half.
+  On a crowded map, that keeps the split close to half and half, and options that only fit with most
+  markers on one side are refused.
 - Markers are lettered from the top of the map down. Each has several shores between it and the map's
   edge in each of eight directions: at least 2 on the smallest map, and 5 on the usual one.
 - `--fog` is the least that's hidden. The last cloud may hide a little more.

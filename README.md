@@ -33,6 +33,18 @@ coast, and it's odd exactly when its two ends are on opposite sides. Land is wha
 says is inside the coast. Each answer that's worked out for the key is "ashore" exactly when the
 marker is on land, which is exactly when its count is odd.
 
+**Proved, for any seed and options that make a puzzle:**
+- It has as many markers as were asked for, and its fog covers at least the share of the coast's
+  points that was asked for.
+- A straight line from a marker to the map's edge, in any of eight directions, crosses at least 2
+  shores on the smallest map, 5 on the usual one, and more on larger ones. Spots are picked by trying
+  this, and it's checked on every run that each route ends at the spot that was picked.
+- The puzzle's sheet depends only on the options, the ship, the fog, the markers' spots and the
+  stretches of coast that are in sight. So it doesn't read the answers or the routes. Picking out
+  those stretches is only tested.
+
+It's also proved that a puzzle is only refused after eight tries at an island.
+
 **Checked on every run,** in exact arithmetic, before anything is saved. It's proved that no puzzle
 skips these checks, and that what passes them has these properties:
 - The coast is one closed curve, made of steps up to 16 long. No two steps share a point unless one
@@ -41,10 +53,24 @@ skips these checks, and that what passes them has these properties:
 - The ship is at sea, and each marker is at least 48 from the shore.
 - Each marker has a route from the ship that stays at least 55 from the fog, and never touches the
   coast without crossing it.
+- The coast, the markers and the routes are at least 40 inside the map's frame.
+- The circle that holds the ship's picture is inside the frame, off the coast, and at least 55 from
+  the fog.
 
-**Only tested:**
-- That a puzzle is found at all, with as many markers and as much fog as were asked for.
-- That markers are deep in the folds, and are on land about half the time.
-- That routes cross the shore squarely, and where the key's dots go.
-- The SVG itself. A test reader that sees only the puzzle's text walks around the fog and has to reach
-  the key's answers. The puzzle's file has no answers in it, nor the coast that's under the fog.
+**Only tested.** The proofs say nothing of a run that panics or never ends, and apart from what the
+puzzle's sheet depends on, they stop short of the SVG.
+- That a puzzle is found at all, and that the fog doesn't hide much more than was asked for.
+- That markers are on land about half the time, on finished puzzles that are crowded or very foggy
+  too. That's over all of a puzzle's markers: NOTES.md says how the outermost ones lean.
+- That markers are spread out and lettered from the top down, that routes cross the shore squarely
+  and miss the other markers, and where the key's dots go.
+- The sheets' text, at sizes from 12 up to the default. A test reader that sees only the puzzle walks
+  around the fog and has to reach the key's answers, which it also does at size 80. The puzzle draws
+  all of the coast that's in sight, and no step that has both ends under the fog. At size 200, only
+  the key's list of answers is read.
+- How the sheets look, by a small model of an SVG viewer and not a real one: the colors of land and
+  sea, the letters, the pen's width, the order of layers, and the size of the ship and the page.
+- That a failing disk, a kill or a power cut never leaves a puzzle without its own key.
+
+The puzzle is meant for paper. Anyone who has the program can make the key from the printed seed, and
+the order of the points in the puzzle's file shows which side of each shore is land.
