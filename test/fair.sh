@@ -2,13 +2,22 @@
 # Always guessing one side mustn't pay on finished puzzles, even where most islands are thrown away.
 set -eu
 
+# Tries every other seed from $1 to 99. A refusal is fine, but no other failure is.
+make_half() {
+  first=$1
+  shift
+  for seed in $(seq "$first" 2 99); do
+    "$PROGRAM" "$@" --seed "$seed" > /dev/null 2>&1 || [ $? = 1 ]
+  done
+}
+
 # Tries 100 seeds with these options. At least $1 of them have to make a puzzle.
 check() {
   least=$1 folder=$2
   shift 2
-  for seed in $(seq 0 99); do
-    "$PROGRAM" "$folder" --seed "$seed" "$@" > /dev/null 2>&1 || [ $? = 1 ]
-  done
+  make_half 0 "$folder" "$@" &
+  make_half 1 "$folder" "$@"
+  wait $!
 
   made=$(ls "$folder"/key-*.svg | wc -l)
   ashore=$(cat "$folder"/key-*.svg | grep -c '>ashore</text>')
