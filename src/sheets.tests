@@ -70,6 +70,32 @@ test "the key's counts and dots are its routes' crossings, and are odd for the l
   expect not is_dot_used.has(false)
 }
 
+// The fog or the markers leave little room for these keys' routes.
+const cramped = [
+  Recipe { ..usual, seed: 176 },
+  Recipe { ..usual, seed: 64, size: 12 },
+  Recipe { seed: 247339, size: 14, markers: 8, fog: 60 },
+]
+
+test "the dots that a route touches add up to its count, and none covers another" {
+  set_time_limit(120s)
+  key = both_sheets(each(cramped[..] + recipes[..])).1
+  picture = viewer.map_of(key)
+  dots = picture.part("crossings")
+  pen = dots[0].number("stroke-width") / 2.0
+  (inner, outer) = (dots[0].number("r") - pen, dots[0].number("r") + pen)
+
+  answers = reader.answers(key)
+  for i, route in picture.part("routes") {
+    reach = outer + route.number("stroke-width") / 2.0
+    expect dots.count(dot => reader.is_near(dot.center(), route.line, reach)) == answers[i].count
+  }
+
+  for i, dot in dots {
+    expect dots[..i].all(other => other.center().distance(dot.center()) >= inner + outer)
+  }
+}
+
 test "the drawn coast keeps its gaps" {
   set_time_limit(120s)
   shore = closed_coast(both_sheets(each(recipes[0], recipes[1], usual)).1)
