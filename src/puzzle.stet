@@ -43,6 +43,7 @@ pub type Puzzle {
   claim every marker in @markers { is_framed(marker.route, @recipe.size) }
   claim every marker in @markers { can_be_decided(marker, @shore, @ship, @puffs) }
   claim every marker in @markers { is_answered(marker, @shore, @ship) }
+  claim are_easy_to_follow(@markers)
 
 // The marker is clearly off the shoreline, and a route leads to it from the ship without going near
 // the fog or grazing the coast.
@@ -90,6 +91,30 @@ fn is_off_shoreline(spot: Point, shore: Coast) -> Bool {
 fn avoids_fog(route: [Point], puffs: [Puff]) -> Bool {
   every i in 1..route.size {
     puffs.all(puff => leg_to(route, i).keeps_away(puff.center, puff.radius + fog.route_clearance))
+  }
+}
+
+// A reader who follows one of the key's routes meets no crossroads, and sees just its own dots.
+fn are_easy_to_follow(all: [Marker]) -> Bool {
+  all.all(a => all.all(b => never_cross(a.route, b.route) and leaves_dots_clear(a, b.crossings)))
+}
+
+fn never_cross(a: [Point], b: [Point]) -> Bool {
+  every i in 1..a.size {
+    every j in 1..b.size { not leg_to(a, i).crosses(leg_to(b, j)) }
+  }
+}
+
+// Each dot is either the marker's own, with the same number, or clear of its route and its dots.
+fn leaves_dots_clear(marker: Marker, dots: [Point]) -> Bool {
+  every i in 0..dots.size {
+    (marker.crossings.get(i) == dots[i] or every j in 1..marker.route.size {
+      leg_to(marker.route, j).keeps_away(dots[i], routes.dot_clearance)
+    })
+      and every j in 0..marker.crossings.size {
+        (j == i and marker.crossings[j] == dots[i])
+          or not marker.crossings[j].is_within(routes.dot_spacing, dots[i])
+      }
   }
 }
 

@@ -10,6 +10,11 @@ const shared_percent = 40
 // Routes that are nearer than this are hard to tell apart.
 const route_spacing = 55
 
+// The key has a dot at each crossing. At these distances from its middle, another route doesn't
+// touch it, and another dot covers no more than its rim.
+pub const dot_clearance = 28
+pub const dot_spacing = 34
+
 // The way from the ship to a waypoint on the tree.
 type Branch { spots: List<Point>, cost: Int }
 
