@@ -24,6 +24,7 @@ pub table Problem | message: LogLine {
   no_coast        | "no coast grew with wide enough gaps, so try another --seed"
   crowded         | "the folds have no room for that many markers, so try fewer or a larger --size"
   too_much_fog    | "that much fog would cut a marker off, so try less, fewer markers or a larger --size"
+  tangled         | "the key's routes would overlap, so try fewer markers, less fog or a larger --size"
 }
 
 // `route` runs from the ship to `spot`, and `crossings` are where it meets the coast.
@@ -147,6 +148,7 @@ fn Puzzle.checked(
     answered.push(Marker { spot, is_ashore: sides.is_land(shore, spot), route, crossings })
   }
 
+  if not are_easy_to_follow(answered) { return none }
   Puzzle { recipe, shore, ship, puffs, markers: answered }
 }
 
@@ -224,8 +226,8 @@ spec fn has_deep_markers(made: Puzzle) -> Bool {
   }
 }
 
-// If one island has no room for the markers and the fog, this grows another. If none has, it fails
-// with whatever stopped the one that got furthest.
+// If one island has no room for the markers, the fog and the routes, this grows another. If none
+// has, it fails with whatever stopped the one that got furthest.
 pub fn make(recipe: Recipe) -> Puzzle {
   claim if succeeds { follows(result, recipe) and has_deep_markers(result) }
   claim if fails { attempt.calls.size == 8 }
@@ -245,10 +247,10 @@ pub fn make(recipe: Recipe) -> Puzzle {
 fn attempt(recipe: Recipe, edit rng: random.Rng) -> Puzzle {
   claim if succeeds { follows(result, recipe) and has_deep_markers(result) }
 
-  // No puzzle is kept unless there was fog for the opposite toss as well.
+  // No puzzle is kept unless there were fog and routes for the opposite toss as well.
   claim if succeeds {
     any markers.place returned placed {
-      placed is some(placement) and fog_around(numbers: placement.opposite) returned _
+      placed is some(placement) and lay_out(numbers: placement.opposite) returned _
     }
   }
 
@@ -261,33 +263,33 @@ fn attempt(recipe: Recipe, edit rng: random.Rng) -> Puzzle {
   chart = Chart.new(shore, width, ship)
   placement = markers.place(shore, chart, width, recipe.markers, edit rng) else fail Problem.crowded
 
-  var fogged = fog_around(placement.tossed, recipe, shore, chart, edit rng)
+  layout = lay_out(placement.tossed, recipe, shore, chart, edit rng)
 
-  // Fog fits more easily around one side's markers. So an island is only kept if the opposite toss
-  // would have made a puzzle too, and then keeping it doesn't favor either answer.
-  _ = fog_around(placement.opposite, recipe, shore, chart, edit rng)
+  // Fog and routes fit more easily around one side's markers. So an island is only kept if the
+  // opposite toss would have made a puzzle too, and then keeping it doesn't favor either answer.
+  _ = lay_out(placement.opposite, recipe, shore, chart, edit rng)
 
-  planned = routes.plan(edit fogged.chart, placement.tossed)
-    else panic("the fog leaves a way to every marker")
-  Puzzle.checked(recipe, shore, ship, fogged.puffs, planned)
+  Puzzle.checked(recipe, shore, ship, layout.puffs, layout.planned)
     else panic("the plan broke one of the puzzle's rules")
 }
 
-// The links under the fog and the markers are closed in `chart`.
-type Fogged { chart: Chart, puffs: List<Puff> }
+type Layout { puffs: List<Puff>, planned: List<List<Point>> }
 
-// Rolls the fog in around markers at these waypoints, and starts over if it gets stuck.
-fn fog_around(
+// Rolls the fog in around markers at these waypoints, and plans the routes through it. Starts over
+// if either gets stuck.
+fn lay_out(
   numbers: [Int],
   recipe: Recipe,
   shore: Coast,
   clear: Chart,
   edit rng: random.Rng,
-) -> Fogged {
+) -> Layout {
   claim if succeeds {
-    fog.hides(result.puffs, recipe.fog, shore) and result.chart.waypoints == clear.waypoints
+    fog.hides(result.puffs, recipe.fog, shore)
+      and routes.lead_to(result.planned, numbers, clear.waypoints)
   }
 
+  var furthest = Problem.too_much_fog
   width = growth.map_width(recipe.size)
   landmarks = fog.Landmarks { width, ship_radius: ship_radius(recipe.size), markers: numbers }
   for _ in 0..max_fog_rolls {
@@ -301,8 +303,12 @@ fn fog_around(
     }
 
     puffs = fog.roll_in(shore, edit chart, landmarks, recipe.fog, edit rng) else continue
-    return Fogged { chart, puffs }
+    if routes.untangled(shore, edit chart, numbers) is some(planned) {
+      return Layout { puffs, planned }
+    }
+
+    furthest = :tangled
   }
 
-  fail Problem.too_much_fog
+  fail furthest
 }

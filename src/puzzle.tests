@@ -33,6 +33,19 @@ test "a route is refused if it starts elsewhere, ends on the shoreline or grazes
   for route in routes { expect on_round_island(ship, [], [route]) is none }
 }
 
+test "routes are refused if they cross, or if one runs over the other's dot" {
+  fork = Point { x: 500, y: 1001 }
+  for (y, is_kept) in [(1003, false), (1060, false), (1100, true)] {
+    planned: List<List<Point>> = [[ship, fork, middle], [ship, fork, Point { x: 1000, y }]]
+    expect (on_round_island(ship, [], planned) is not none) == is_kept
+  }
+
+  for (y, is_kept) in [(900, true), (1200, false)] {
+    detour: List<Point> = [ship, Point { x: 300, y: 700 }, Point { x: 400, y }]
+    expect (on_round_island(ship, [], [[ship, middle], detour]) is not none) == is_kept
+  }
+}
+
 test "a ship on land is refused" { expect on_round_island(middle, [], [[middle, ship]]) is none }
 
 test "a coast, a route or a marker that's too near the frame is refused" {
@@ -63,6 +76,8 @@ test "the smallest map has room for the usual markers and fog" {
 }
 
 test "a puzzle that can't be made says why" {
+  set_time_limit(120s)
   expect make(Recipe { seed: 1, size: 12, markers: 26, fog: 0 }) fails :crowded
   expect make(Recipe { seed: 1, size: 12, markers: 12, fog: 60 }) fails :too_much_fog
+  expect make(Recipe { seed: 8, size: 12, markers: 8, fog: 60 }) fails :tangled
 }

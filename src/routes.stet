@@ -1,8 +1,10 @@
 // Plans the routes that the key draws. They branch from one another like a tree, so that the key
 // stays tidy, and each crossing has the same number on every route that goes through it.
 import graph
-import ./chart { Chart }
+import ./chart { Chart, Waypoint }
+import ./coast { Coast }
 import ./geometry { Point, Segment }
+import ./sides
 
 // Following a route that's already drawn costs this share of what a new one would.
 const shared_percent = 40
@@ -15,15 +17,68 @@ const route_spacing = 55
 pub const dot_clearance = 28
 pub const dot_spacing = 34
 
+// At this distance, half a pen's width shows between one route's corner and another route.
+const corner_clearance = 21
+
+const max_drafts = 12
+
 // The way from the ship to a waypoint on the tree.
 type Branch { spots: List<Point>, cost: Int }
 
-// Returns the corners of a route from the ship to each marker, or none if one is cut off.
-pub fn plan(edit chart: Chart, markers: [Int]) -> List<List<Point>>? {
-  claim if result is some(routes) {
-    routes.size == markers.size
-      and every i in 0..routes.size { routes[i].last() == chart.waypoints.get(markers[i])?.spot }
+pub spec fn lead_to(routes: [List<Point>], markers: [Int], waypoints: [Waypoint]) -> Bool {
+  routes.size == markers.size
+    and every i in 0..routes.size { routes[i].last() == waypoints.get(markers[i])?.spot }
+}
+
+// Plans the routes over again, away from any legs that ran into each other, until none do. Returns
+// none if they keep doing so. There has to be a way to every marker.
+pub fn untangled(shore: Coast, edit chart: Chart, markers: [Int]) -> List<List<Point>>? {
+  claim if result is some(routes) { lead_to(routes, markers, chart.waypoints) }
+
+  for _ in 0..max_drafts {
+    var draft = copy chart
+    routes = plan(edit draft, markers) else panic("the fog leaves a way to every marker")
+    tangled = tangled_legs(shore, routes)
+    if tangled.is_empty() { return routes }
+
+    for leg in tangled {
+      chart.discourage_near(leg, 0, other => other == leg or other == reversed(leg))
+    }
   }
+
+  none
+}
+
+// A leg as the key draws it.
+type DottedLeg { leg: Segment, dots: List<Point> }
+
+fn tangled_legs(shore: Coast, routes: [List<Point>]) -> List<Segment> {
+  var legs = Set<Segment>()
+  for route in routes {
+    for i in 1..route.size { legs.add(sides.leg_to(route, i)) }
+  }
+
+  drawn = legs.map(leg => DottedLeg {
+    leg,
+    dots: sides.crossings(shore, [leg.from, leg.to]) else panic("no link grazes the coast"),
+  })
+
+  drawn
+    .filter(a => drawn.any(b => a.leg != b.leg and (runs_into(a, b) or runs_into(b, a))))
+    .map(each => each.leg)
+}
+
+fn runs_into(a: DottedLeg, b: DottedLeg) -> Bool {
+  a.leg.crosses(b.leg)
+    or (a.leg.to != b.leg.from and not b.leg.keeps_away(a.leg.to, corner_clearance))
+    or a.dots.any(dot => not b.leg.keeps_away(dot, dot_clearance))
+    or a.dots.any(dot => b.dots.any(other => dot.is_within(dot_spacing, other)))
+}
+
+// Returns the corners of a route from the ship to each marker, or none if one is cut off. Each
+// keeps clear of the earlier ones where that's easy.
+fn plan(edit chart: Chart, markers: [Int]) -> List<List<Point>>? {
+  claim if result is some(routes) { lead_to(routes, markers, chart.waypoints) }
 
   var tree = Map.of_pairs([(0, Branch { spots: [chart.waypoints[0].spot], cost: 0 })])
   var routes = List<List<Point>>()
