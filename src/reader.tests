@@ -63,6 +63,14 @@ pub fn millimeters(sheet: Str) -> (F64, F64, F64) {
   (width, number(between(page, " height=\"", "mm")), width * share)
 }
 
+// The paper that a sheet asks a browser to print it on, with no margin, in millimeters. If it asks
+// for none, a browser uses its usual paper, and cuts off a sheet that's much larger.
+pub fn paper(sheet: Str) -> (F64, F64)? {
+  (width, height) =
+    (try between(sheet, "<style>@page \{ size: ", "mm; margin: 0 }</style>")).cut_text("mm ")
+  (number(width), number(height))
+}
+
 pub data Answer { letter: Text, fill: Text, is_ashore: Bool, count: Int }
 
 pub fn answers(key: Str) -> List<Answer> {

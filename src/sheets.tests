@@ -286,6 +286,17 @@ test "a channel is about 5 mm wide at any size, and the usual page fits A4 and L
   }
 }
 
+fn prints_whole(sheet: Str) -> Bool {
+  (width, height, _) = reader.millimeters(sheet)
+  reader.paper(sheet) == (width, height)
+}
+
+test "a poster and its key print whole from a browser" {
+  set_time_limit(120s)
+  (question, key) = both_sheets(Recipe { seed: 1, size: 60, markers: 1, fog: 0 })
+  expect prints_whole(question) and prints_whole(key)
+}
+
 test "the frame, the ship and the markers are drawn at the sizes that were checked" {
   set_time_limit(120s)
   recipe = each(recipes[0], usual)
