@@ -297,6 +297,10 @@ test "a poster and its key print whole from a browser" {
   expect prints_whole(question) and prints_whole(key)
 }
 
+test "a page of any size asks for paper that holds all of it" {
+  expect prints_whole(page(Recipe { ..usual, size: each(12..=200) }, "", ["", ""], "", []))
+}
+
 test "the frame, the ship and the markers are drawn at the sizes that were checked" {
   set_time_limit(120s)
   recipe = each(recipes[0], usual)
