@@ -139,8 +139,9 @@ pub fn key_sheet(made: Puzzle) -> Text {
 fn page(recipe: Recipe, title: Str, advice: [Str; 2], map: Html, entries: [Html]) -> Text {
   width = growth.map_width(recipe.size)
   millimeters = 210.0 * F64(width) / F64(a4_map_width)
+  (across, down) = (millimeters.to_fixed(1), (millimeters * 1.3).to_fixed(1))
   sheet: Html = """
-    <svg xmlns="http://www.w3.org/2000/svg" width="{millimeters.to_fixed(1)}mm" height="{(millimeters * 1.3).to_fixed(1)}mm" viewBox="0 0 1000 1300" font-family="Georgia, 'DejaVu Serif', serif" text-anchor="middle" fill="{ink}">
+    <svg xmlns="http://www.w3.org/2000/svg" width="{across}mm" height="{down}mm" viewBox="0 0 1000 1300" font-family="Georgia, 'DejaVu Serif', serif" text-anchor="middle" fill="{ink}">
     <title>{title}</title>
     <rect width="1000" height="1300" fill="white"/>
     <text x="500" y="72" font-size="42">{title}</text>
@@ -155,7 +156,11 @@ fn page(recipe: Recipe, title: Str, advice: [Str; 2], map: Html, entries: [Html]
     </svg>
 
     """
-  sheet.xml()
+
+  // Without this, a browser cuts a poster off at the edge of its usual paper. It's added as text,
+  // since an Html can't have a style inside an svg, though an SVG file can.
+  paper = "<style>@page \{ size: {across}mm {down}mm; margin: 0 }</style>"
+  sheet.xml().replace("</title>", "</title>\n{paper}")
 }
 
 // The outlines are drawn first, so that the discs cover all but the outer edge of each bank.
