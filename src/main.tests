@@ -95,3 +95,9 @@ test "whatever goes wrong, a puzzle is never left without its own key" with scen
     }
   })
 }
+
+test "two runs at once with the same seed leave a puzzle with its own key" with scenarios {
+  set_time_limit(120s)
+  command = "club --seed 1 --size 12 --fog 0"
+  with_tool(() => scenarios.check_concurrent("{command} --markers 1", "{command} --markers 2"))
+}
