@@ -34,6 +34,9 @@ fn main() -> u8 {
   {
     io.make_folders(folder)
 
+    // Runs take turns, or one's puzzle could end up beside another's key.
+    _lock = io.lock("{folder}/")
+
     // An older puzzle for this seed may have had other options, so it can't stay beside the new
     // key.
     io.remove("{folder}/puzzle-{seed}.svg")
