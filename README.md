@@ -21,9 +21,11 @@ browser to print them.
     out/ashore warm-up --size 20 --markers 4 --fog 0
     out/ashore poster --size 80 --markers 20 --fog 50
 
-A channel is about 5 mm wide at any size, so a larger island gets a larger page. The default takes
-under a second, and the largest about 20 seconds. The exit code is 1 if the markers or the fog don't
-fit, 2 for a wrong option, and 3 if a file can't be saved.
+A channel is about 5 mm wide at any size, so a larger island gets a larger page. To print a poster at
+its true size, save it from the browser as a PDF. On smaller paper it's shrunk to fit, gaps and all.
+
+The default takes under a second, and the largest about half a minute. The exit code is 1 if the
+markers, the fog or the routes don't fit, 2 for a wrong option, and 3 if a file can't be saved.
 
 ## How sure it is
 Distances are in map units, of which 100 are about 5 mm. The shore is drawn 13 wide.
@@ -53,6 +55,8 @@ skips these checks, and that what passes them has these properties:
 - The ship is at sea, and each marker is at least 48 from the shore.
 - Each marker has a route from the ship that stays at least 55 from the fog, and never touches the
   coast without crossing it.
+- No two routes cross. The key's dots are at least 34 apart, and at least 28 from any route that
+  doesn't count them. A dot is drawn 42 wide, so two may touch at their rims.
 - The coast, the markers and the routes are at least 40 inside the map's frame.
 - The circle that holds the ship's picture is inside the frame, off the coast, and at least 55 from
   the fog.
@@ -63,14 +67,17 @@ puzzle's sheet depends on, they stop short of the SVG.
 - That markers are on land about half the time, on finished puzzles that are crowded or very foggy
   too. That's over all of a puzzle's markers: NOTES.md says how the outermost ones lean.
 - That markers are spread out and lettered from the top down, that routes cross the shore squarely
-  and miss the other markers, and where the key's dots go.
+  and miss the other markers, and that the key's dots are where its routes meet the shore.
 - The sheets' text, at sizes from 12 up to the default. A test reader that sees only the puzzle walks
   around the fog and has to reach the key's answers, which it also does at size 80. The puzzle draws
   all of the coast that's in sight, and no step that has both ends under the fog. At size 200, only
   the key's list of answers is read.
 - How the sheets look, by a small model of an SVG viewer and not a real one: the colors of land and
   sea, the letters, the pen's width, the order of layers, and the size of the ship and the page.
-- That a failing disk, a kill or a power cut never leaves a puzzle without its own key.
+- That each sheet asks a browser for paper of its own size. Printing was only tried by hand, to PDF in
+  Chromium.
+- That a failing disk, a kill, a power cut or two runs at once never leave a puzzle without its own
+  key.
 
 The puzzle is meant for paper. Anyone who has the program can make the key from the printed seed, and
 the order of the points in the puzzle's file shows which side of each shore is land.
