@@ -1,5 +1,6 @@
 // These tests run the real main on a simulated machine.
 import server/scenarios { CommandResult, read_file, run_command, write_file }
+import ./reader
 
 fn with_tool(scene: fn()) {
   scenarios.run(main, autostart: false, files: [("taken", "")], scene)
@@ -100,4 +101,24 @@ test "two runs at once with the same seed leave a puzzle with its own key" with 
   set_time_limit(120s)
   command = "club --seed 1 --size 12 --fog 0"
   with_tool(() => scenarios.check_concurrent("{command} --markers 1", "{command} --markers 2"))
+}
+
+test "a small map gets the usual page, and a large one a larger page" with scenarios {
+  set_time_limit(120s)
+  (folder, seed, options, page) = each(
+    ("warm-up", 1, "--size 20 --markers 4 --fog 0", (210.0, 273.0)),
+    ("club", 2, "--size 12 --markers 4", (210.0, 273.0)),
+    ("club", 4, "--size 35", (210.0, 273.0)),
+    ("club", 4, "--size 37", (215.2, 279.8)),
+  )
+
+  paths = ["{folder}/key-{seed}.svg", "{folder}/puzzle-{seed}.svg"]
+  with_tool(() => {
+    expect run_command("{folder} --seed {seed} {options}")
+      == CommandResult { stdout: "{paths[0]}\n{paths[1]}\n" }
+    for path in paths {
+      (width, height, _) = reader.millimeters(saved(path))
+      expect (width, height) == page and reader.paper(saved(path)) == page
+    }
+  })
 }
