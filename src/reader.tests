@@ -9,7 +9,7 @@ fn between(text: Str, start: Str, end: Str) -> Text? {
   (try text.cut_text(start).1).cut_text(end).0
 }
 
-fn number(text: Str?) -> F64 { text?.to_float() else panic("expected a number") }
+pub fn number(text: Str?) -> F64 { text?.to_float() else panic("expected a number") }
 
 // The text from the element with this id to the end of the group.
 fn group(sheet: Str, id: Str) -> Text {

@@ -286,6 +286,30 @@ test "a channel is about 5 mm wide at any size, and the usual page fits A4 and L
   }
 }
 
+// A page's width is rounded to 0.1 mm, which can take up to 0.001 mm off a marker's letter.
+fn is_as_readable(sheet: Str, usual_sheet: Str) -> Bool {
+  (sizes, usual_sizes) = (viewer.print_sizes(sheet), viewer.print_sizes(usual_sheet))
+  expect sizes.size == usual_sizes.size and usual_sizes.min() is some(least) and least > 2.5
+  every i in 0..sizes.size { sizes[i] >= usual_sizes[i] - 0.001 }
+}
+
+// A puzzle's sheet with all of its words and no island, which is quick to make at any size.
+fn bare_sheet(size: growth.MapSize) -> Text {
+  spot = Point { x: 500, y: 500 }
+  question_sheet(Recipe { ..usual, size }, [], spot, [], [spot])
+}
+
+test "at any size, no word or letter is smaller than on the usual sheet" {
+  expect is_as_readable(bare_sheet(each(12..=200)), bare_sheet(usual.size))
+}
+
+test "the smallest puzzle and its key are as readable as the usual ones" {
+  set_time_limit(120s)
+  (question, key) = both_sheets(Recipe { ..usual, size: 12 })
+  (usual_question, usual_key) = both_sheets(usual)
+  expect is_as_readable(question, usual_question) and is_as_readable(key, usual_key)
+}
+
 fn prints_whole(sheet: Str) -> Bool {
   (width, height, _) = reader.millimeters(sheet)
   reader.paper(sheet) == (width, height)

@@ -191,3 +191,39 @@ fn path_spots(path: Str) -> List<Spot> {
 
   spots
 }
+
+// The font size of each piece of text on the sheet, as it's printed, in millimeters.
+pub fn print_sizes(sheet: Str) -> List<F64> {
+  var open: List<Lettering> = [Lettering { font_size: 0.0, scale: 1.0 }], sizes = List<F64>()
+  for token in html.tokens(sheet) {
+    match token {
+      :start(tag) => {
+        lettering = open[open.size - 1].inside(tag)
+        if tag.name == "text" { sizes.push(lettering.font_size * lettering.scale) }
+        if not tag.is_self_closing { open.push(lettering) }
+      }
+      :end(_) => _ = open.pop()
+      else => {}
+    }
+  }
+
+  sizes
+}
+
+// `scale` is the length of one unit, in millimeters.
+data Lettering { font_size: F64, scale: F64 }
+
+fn Lettering.inside(self, tag: html.Tag) -> Lettering {
+  var inner = copy self
+  if tag.get("font-size") is some(size) { inner.font_size = reader.number(size) }
+  if tag.get("transform")?.cut_text("scale(").1 is some(rest) {
+    inner.scale *= reader.number(rest.cut(')').0)
+  }
+
+  if tag.get("viewBox") is some(box) {
+    inner.scale *= reader.number(tag.get("width")?.trim_suffix("mm"))
+      / reader.number(box.words().get(2))
+  }
+
+  inner
+}
