@@ -12,6 +12,7 @@ None.
 6. The puzzle doesn't give its answers away.
 7. The coast, the ship, the markers and the routes are inside the map's frame.
 8. The dots along a route on the key add up to its count, and no two routes cross.
+9. No sheet's words are smaller than those on the default sheet.
 
 ## Other rules
 - The known spot is a ship, which is always in the open sea.

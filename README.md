@@ -21,14 +21,16 @@ browser to print them.
     out/ashore warm-up --size 20 --markers 4 --fog 0
     out/ashore poster --size 80 --markers 20 --fog 50
 
-A channel is about 5 mm wide at any size, so a larger island gets a larger page. To print a poster at
-its true size, save it from the browser as a PDF. On smaller paper it's shrunk to fit, gaps and all.
+Up to size 36 the page is 210 by 273 mm, and a smaller island is enlarged to fill its frame. From
+there up a channel is about 5 mm wide, so a larger island gets a larger page. To print a poster at its
+true size, save it from the browser as a PDF. On smaller paper it's shrunk to fit, gaps and all.
 
 The default takes under a second, and the largest about half a minute. The exit code is 1 if the
 markers, the fog or the routes don't fit, 2 for a wrong option, and 3 if a file can't be saved.
 
 ## How sure it is
-Distances are in map units, of which 100 are about 5 mm. The shore is drawn 13 wide.
+Distances are in map units, of which 100 are about 5 mm, or more below size 36. The shore is drawn
+13 wide.
 
 **Proved, for any coast and route:** a route's count is the number of times that it crosses the
 coast, and it's odd exactly when its two ends are on opposite sides. Land is what the even-odd rule
@@ -74,6 +76,7 @@ puzzle's sheet depends on, they stop short of the SVG.
   the key's list of answers is read.
 - How the sheets look, by a small model of an SVG viewer and not a real one: the colors of land and
   sea, the letters, the pen's width, the order of layers, and the size of the ship and the page.
+- That no word or letter is smaller than on the default sheet.
 - That each sheet asks a browser for paper of its own size. Printing was only tried by hand, to PDF in
   Chromium.
 - That a failing disk, a kill, a power cut or two runs at once never leave a puzzle without its own

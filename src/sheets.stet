@@ -16,8 +16,9 @@ const route_color = "#b0204a"
 const ashore_color = "#6b4410"
 const at_sea_color = "#14569c"
 
-// A map of this width makes a page 210 mm wide, which fits both A4 and Letter paper. Other maps are
-// drawn at the same scale, so that their gaps are as easy to see.
+// A map of this width makes a page 210 mm wide, which fits both A4 and Letter paper. Larger maps
+// are drawn at the same scale, so that their gaps are as easy to see. Smaller ones are enlarged to
+// fill the same page, since the words would shrink with it.
 const a4_map_width = 4040
 
 // This is given only what a reader may see, so it can't let an answer slip.
@@ -138,7 +139,7 @@ pub fn key_sheet(made: Puzzle) -> Text {
 
 fn page(recipe: Recipe, title: Str, advice: [Str; 2], map: Html, entries: [Html]) -> Text {
   width = growth.map_width(recipe.size)
-  millimeters = 210.0 * F64(width) / F64(a4_map_width)
+  millimeters = 210.0 * F64(max(width, a4_map_width)) / F64(a4_map_width)
   (across, down) = (millimeters.to_fixed(1), (millimeters * 1.3).to_fixed(1))
   sheet: Html = """
     <svg xmlns="http://www.w3.org/2000/svg" width="{across}mm" height="{down}mm" viewBox="0 0 1000 1300" font-family="Georgia, 'DejaVu Serif', serif" text-anchor="middle" fill="{ink}">

@@ -275,13 +275,13 @@ test "the key's routes cross the shore squarely, and run under no other marker" 
   }
 }
 
-test "a channel is about 5 mm wide at any size, and the usual page fits A4 and Letter" {
+test "the usual page fits A4 and Letter, and the smallest map is enlarged to fill it" {
   set_time_limit(120s)
-  recipe = each(recipes[0], usual)
+  (recipe, channel) = each((recipes[0], 12.0), (usual, 5.0))
   (question, key) = both_sheets(recipe)
   for sheet in [question, key] {
     (width, height, frame) = reader.millimeters(sheet)
-    expect 4.75 < 100.0 * frame / viewer.map_of(sheet).width < 5.25
+    expect (100.0 * frame / viewer.map_of(sheet).width - channel).abs() < 0.25
     expect width <= 210.0 and height <= 279.4
   }
 }
@@ -301,6 +301,18 @@ fn bare_sheet(size: growth.MapSize) -> Text {
 
 test "at any size, no word or letter is smaller than on the usual sheet" {
   expect is_as_readable(bare_sheet(each(12..=200)), bare_sheet(usual.size))
+}
+
+test "below size 36 the channels are widened, and from there up the page is" {
+  size = each(12..=200)
+  sheet = bare_sheet(size)
+  (width, height, frame) = reader.millimeters(sheet)
+  channel = 100.0 * frame / viewer.map_of(sheet).width
+  if size < 36 {
+    expect (width, height) == (210.0, 273.0) and channel > 5.0
+  } else {
+    expect 4.88 < channel < 4.89
+  }
 }
 
 test "the smallest puzzle and its key are as readable as the usual ones" {
