@@ -1,5 +1,5 @@
 // These tests run the real main on a simulated machine.
-import server/scenarios { CommandResult, read_file, run_command, write_file }
+import server/scenarios { CommandResult, read_file, run_command, start_command, write_file }
 import ./reader
 
 fn with_tool(scene: fn()) {
@@ -119,6 +119,18 @@ test "a small map gets the usual page, and a large one a larger page" with scena
     for path in paths {
       (width, height, _) = reader.millimeters(saved(path))
       expect (width, height) == page and reader.paper(saved(path)) == page
+    }
+  })
+}
+
+test "a run whose output nobody reads still saves both sheets" with scenarios {
+  with_tool(() => {
+    expect run_command("club --seed 5 --size 12 --markers 1").exit_code == 0
+    unread = start_command("club --seed 5 --size 12 --markers 2")
+    unread.close_output()
+    expect unread.wait_for_exit(1m) == 141
+    for name in ["key", "puzzle"] {
+      expect footer("club/{name}-5.svg") == "5 · size 12 · markers 2 · fog 30"
     }
   })
 }
