@@ -18,6 +18,21 @@ data Options {
 
 Options is cli.Cli { folder as "FOLDER" }
 
+// Printing to a closed pipe ends the run, so once the options are read, nothing is printed until
+// both sheets are saved.
+claim before Console.print(_) {
+  if cli.read<Options> returned _ {
+    (any sheets.key_sheet returned sheet { was_saved(sheet) })
+      and (any sheets.puzzle_sheet returned sheet { was_saved(sheet) })
+  }
+}
+
+claim never uses Stdout except [Console.print, cli.read, cli.report]
+
+spec fn was_saved(sheet: Str) -> Bool {
+  any io.save(_, data) returned _ { data == sheet.bytes }
+}
+
 fn save(folder: Path, name: Str, sheet: Str) {
   path: Path = "{folder}/{name}"
   io.save(path, sheet)
