@@ -8,8 +8,8 @@ counting route to each marker.
     stet release -o out/ashore
     out/ashore club --seed 7
 
-That saves `club/puzzle-7.svg` and `club/key-7.svg`, which fit A4 or Letter paper. Open them in a
-browser to print them.
+That saves `club/puzzle-7.svg` and `club/key-7.svg`, which fit A4 or Letter paper. Once both are
+saved, it prints their paths, the key's first. Open them in a browser to print them.
 
 | Option | Range | Default | |
 |-|-|-|-|
@@ -47,7 +47,8 @@ marker is on land, which is exactly when its count is odd.
   stretches of coast that are in sight. So it doesn't read the answers or the routes. Picking out
   those stretches is only tested.
 
-It's also proved that a puzzle is only refused after eight tries at an island.
+It's also proved that a puzzle is only refused after eight tries at an island, and that no path is
+printed until both sheets are saved.
 
 **Checked on every run,** in exact arithmetic, before anything is saved. It's proved that no puzzle
 skips these checks, and that what passes them has these properties:

@@ -3,7 +3,7 @@ import io
 import ./fog { FogPercent }
 import ./growth { MapSize }
 import ./markers { MarkerCount }
-import ./puzzle { Recipe, Seed }
+import ./puzzle { Puzzle, Recipe, Seed }
 import ./sheets
 
 // Makes a puzzle with one winding coastline, and saves it in FOLDER as puzzle-SEED.svg, with its
@@ -33,10 +33,21 @@ spec fn was_saved(sheet: Str) -> Bool {
   any io.save(_, data) returned _ { data == sheet.bytes }
 }
 
-fn save(folder: Path, name: Str, sheet: Str) {
-  path: Path = "{folder}/{name}"
-  io.save(path, sheet)
-  Console.print("{path}")
+fn key_path(folder: Path, seed: Seed) -> Path { "{folder}/key-{seed}.svg" }
+
+fn puzzle_path(folder: Path, seed: Seed) -> Path { "{folder}/puzzle-{seed}.svg" }
+
+fn save(folder: Path, made: Puzzle) {
+  seed = made.recipe.seed
+  io.make_folders(folder)
+
+  // Runs take turns, or one's puzzle could end up beside another's key.
+  _lock = io.lock("{folder}/")
+
+  // An older puzzle for this seed may have had other options, so it can't stay beside the new key.
+  io.remove(puzzle_path(folder, seed))
+  io.save(key_path(folder, seed), sheets.key_sheet(made))
+  io.save(puzzle_path(folder, seed), sheets.puzzle_sheet(made))
 }
 
 fn main() -> u8 {
@@ -46,20 +57,9 @@ fn main() -> u8 {
   made = puzzle.make(recipe) catch problem { return io.report(1, "ashore: {problem.message}") }
 
   folder = options.folder.path()
-  {
-    io.make_folders(folder)
+  save(folder, made) catch e { return io.report(3, "ashore: {e}") }
 
-    // Runs take turns, or one's puzzle could end up beside another's key.
-    _lock = io.lock("{folder}/")
-
-    // An older puzzle for this seed may have had other options, so it can't stay beside the new
-    // key.
-    io.remove("{folder}/puzzle-{seed}.svg")
-    save(folder, "key-{seed}.svg", sheets.key_sheet(made))
-    save(folder, "puzzle-{seed}.svg", sheets.puzzle_sheet(made))
-  } catch e {
-    return io.report(3, "ashore: {e}")
-  }
-
+  Console.print("{key_path(folder, seed)}")
+  Console.print("{puzzle_path(folder, seed)}")
   0
 }

@@ -73,6 +73,15 @@ test "a folder that can't be made is reported" with scenarios {
   })
 }
 
+test "a run that can't save one of the sheets prints no path" with scenarios {
+  name = each("key-7.svg", "puzzle-7.svg")
+  with_tool(() => {
+    write_file("club/{name}/notes.txt", "a folder has the sheet's name\n")
+    result = run_command("club --seed 7 --size 16")
+    expect result.exit_code == 3 and result.stdout == "" and result.stderr.contains(name)
+  })
+}
+
 test "a puzzle that can't be made is reported, and nothing is saved" with scenarios {
   with_tool(() => {
     result = run_command("club --size 12 --markers 26 --seed 1")
@@ -91,7 +100,8 @@ test "whatever goes wrong, a puzzle is never left without its own key" with scen
     result = simulate(() => run_command("club --seed 1 --size 12 --markers 2 --fog 0"))
 
     if footer("club/puzzle-1.svg") is some(options) { expect footer("club/key-1.svg") == options }
-    if result.exit_code == 0 {
+    if result.exit_code == 3 { expect result.stdout == "" }
+    if result.exit_code == 0 or result.stdout != "" {
       expect footer("club/puzzle-1.svg") == "1 · size 12 · markers 2 · fog 0"
     }
   })
