@@ -144,3 +144,35 @@ test "a run whose output nobody reads still saves both sheets" with scenarios {
     }
   })
 }
+
+// Each run draws these seeds, and then starts on them again. Smaller draws aren't seeds, but the
+// pauses of a run that's waiting for the lock.
+shared type LoadedDice { seeds: List<Int>, rolls: Size = 0 }
+
+LoadedDice is Random {
+  fn below(edit self, n: Int) -> Int {
+    if n < 1_000_000 { return 0 }
+    @rolls += 1
+    @seeds[(@rolls - 1) % @seeds.size]
+  }
+
+  forward bytes
+}
+
+fn with_draws(seeds: [Int], scene: fn()) {
+  scenarios.run(() => with Random = LoadedDice { seeds } { main() }, autostart: false, scene)
+}
+
+const quick = "--size 12 --markers 1 --fog 0"
+
+fn paths_for(seed: Int) -> Text { "club/key-{seed}.svg\nclub/puzzle-{seed}.svg\n" }
+
+test "with no seed, a run that draws an earlier puzzle's seed draws again" with scenarios {
+  with_draws([7, 8], () => {
+    expect run_command("club --seed 7 --size 14").exit_code == 0
+    (key, question) = (saved("club/key-7.svg"), saved("club/puzzle-7.svg"))
+
+    expect run_command("club {quick}") == CommandResult { stdout: paths_for(8) }
+    expect saved("club/key-7.svg") == key and saved("club/puzzle-7.svg") == question
+  })
+}
