@@ -33,6 +33,23 @@ spec fn was_saved(sheet: Str) -> Bool {
   any io.save(_, data) returned _ { data == sheet.bytes }
 }
 
+// A run with no seed never replaces or removes a file.
+claim before io.save(_, _) { was_given_a_seed() }
+claim before io.remove(_) { was_given_a_seed() }
+
+claim never uses files except [
+  files.read,
+  io.make_folders,
+  io.lock,
+  io.save_new,
+  io.save,
+  io.remove,
+]
+
+spec fn was_given_a_seed() -> Bool {
+  any cli.read<Options> returned options { options.seed is not none }
+}
+
 fn key_path(folder: Path, seed: Seed) -> Path { "{folder}/key-{seed}.svg" }
 
 fn puzzle_path(folder: Path, seed: Seed) -> Path { "{folder}/puzzle-{seed}.svg" }

@@ -1,4 +1,5 @@
 // These tests run the real main on a simulated machine.
+import tasks
 import server/scenarios { CommandResult, read_file, run_command, start_command, write_file }
 import ./reader
 
@@ -175,4 +176,48 @@ test "with no seed, a run that draws an earlier puzzle's seed draws again" with 
     expect run_command("club {quick}") == CommandResult { stdout: paths_for(8) }
     expect saved("club/key-7.svg") == key and saved("club/puzzle-7.svg") == question
   })
+}
+
+test "with no seed, a run passes over every seed that has a key or a puzzle" with scenarios {
+  set_time_limit(120s)
+  leftovers: List<List<Text>> = [[], ["key"], ["puzzle"], ["key", "puzzle"]]
+  kinds = [each(leftovers), each(leftovers), []]
+  earlier = List
+    .filled_by(3, seed => kinds[seed].map(kind => "club/{kind}-{seed}.svg"))
+    .flat_map(paths => copy paths)
+  free = kinds.find_where(found => found.is_empty()) else panic("the last seed is free")
+  with_draws([0, 1, 2], () => {
+    for path in earlier { write_file(path, "an old sheet") }
+
+    expect run_command("club {quick}") == CommandResult { stdout: paths_for(free) }
+    expect earlier.all(path => saved(path) == "an old sheet")
+    for path in paths_for(free).lines() {
+      expect footer(path) == "{free} · size 12 · markers 1 · fog 0"
+    }
+  })
+}
+
+test "runs at once that draw the same seeds each keep a puzzle of their own" with scenarios {
+  set_time_limit(120s)
+  with_draws([7, 8, 9], () => {
+    results = simulate(only: [], () => {
+      tasks.map_index(3, i => run_command("club --size 12 --markers {i + 1} --fog 0"))
+    })
+
+    expect results.map(result => result.stdout).sorted()
+      == [paths_for(7), paths_for(8), paths_for(9)]
+    for i, result in results {
+      expect result.exit_code == 0
+      for path in result.stdout.lines() { expect footer(path)?.contains("markers {i + 1}") == true }
+    }
+  })
+}
+
+test "a run with no seed takes turns with another that draws or is given the same one"
+    with scenarios {
+  set_time_limit(120s)
+  (fresh, given) = ("club {quick}", "club --seed 7 --size 12 --markers 2 --fog 0")
+  (first, second) =
+    each((fresh, "club --size 12 --markers 2 --fog 0"), (fresh, given), (given, fresh))
+  with_draws([7, 8], () => scenarios.check_concurrent(first, second))
 }
