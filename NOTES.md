@@ -13,6 +13,7 @@ None.
 7. The coast, the ship, the markers and the routes are inside the map's frame.
 8. The dots along a route on the key add up to its count, and no two routes cross.
 9. No sheet's words are smaller than those on the default sheet.
+10. A run with no `--seed` never replaces or removes a sheet.
 
 ## Other rules
 - The known spot is a ship, which is always in the open sea.
@@ -36,6 +37,9 @@ None.
 - The key's routes branch from each other, so one may not be the shortest way to its marker.
 - If an island has no room for the markers, the fog or the routes, up to seven more are grown before
   giving up.
-- Both sheets print the seed and the options. A run replaces any files for the same seed in its
-  folder. It removes the old puzzle and then saves the key first, so that a failure never leaves a
-  puzzle without its own key. Runs that share a folder take turns to save.
+- Both sheets print the seed and the options.
+- A run saves the key first, and one with `--seed` removes that seed's old puzzle before that, so a
+  failure never leaves a puzzle without its own key. Runs that share a folder take turns to save.
+- A drawn seed is below a million at first, and the range grows by one with each seed that's taken, so
+  no folder is too full. Anything with a sheet's name takes its seed, even a folder or a broken link.
+  If another run takes the seed while the puzzle is being made, a new puzzle is made.

@@ -21,6 +21,9 @@ saved, it prints their paths, the key's first. Open them in a browser to print t
     out/ashore warm-up --size 20 --markers 4 --fog 0
     out/ashore poster --size 80 --markers 20 --fog 50
 
+A run with `--seed` replaces that seed's files. Without it, a run draws a seed for which the folder has
+neither a key nor a puzzle, even while other runs are saving there.
+
 Up to size 36 the page is 210 by 273 mm, and a smaller island is enlarged to fill its frame. From
 there up a channel is about 5 mm wide, so a larger island gets a larger page. To print a poster at its
 true size, save it from the browser as a PDF. On smaller paper it's shrunk to fit, gaps and all.
@@ -47,8 +50,9 @@ marker is on land, which is exactly when its count is odd.
   stretches of coast that are in sight. So it doesn't read the answers or the routes. Picking out
   those stretches is only tested.
 
-It's also proved that a puzzle is only refused after eight tries at an island, and that no path is
-printed until both sheets are saved.
+It's also proved that a puzzle is only refused after eight tries at an island, that no path is
+printed until both sheets are saved, and that a run with no `--seed` removes nothing and only saves by
+a call that refuses a name that's taken.
 
 **Checked on every run,** in exact arithmetic, before anything is saved. It's proved that no puzzle
 skips these checks, and that what passes them has these properties:
@@ -80,6 +84,8 @@ puzzle's sheet depends on, they stop short of the SVG.
 - That no word or letter is smaller than on the default sheet.
 - That each sheet asks a browser for paper of its own size. Printing was only tried by hand, to PDF in
   Chromium.
+- That the sheets are saved under the paths that are printed, and that a run with no `--seed` finds a
+  free one, alone or beside other runs.
 - That a failing disk, a kill, a power cut or two runs at once never leave a puzzle without its own
   key.
 

@@ -30,7 +30,8 @@ claim before Console.print(_) {
 claim never uses Stdout except [Console.print, cli.read, cli.report]
 
 spec fn was_saved(sheet: Str) -> Bool {
-  any io.save(_, data) returned _ { data == sheet.bytes }
+  (any io.save(_, data) returned _ { data == sheet.bytes })
+    or (any io.save_new(_, data) returned _ { data == sheet.bytes })
 }
 
 // A run with no seed never replaces or removes a file.
@@ -50,16 +51,23 @@ spec fn was_given_a_seed() -> Bool {
   any cli.read<Options> returned options { options.seed is not none }
 }
 
+fn Options.recipe(self, seed: Seed) -> Recipe {
+  Recipe { seed, size: @size, markers: @markers, fog: @fog }
+}
+
 fn key_path(folder: Path, seed: Seed) -> Path { "{folder}/key-{seed}.svg" }
 
 fn puzzle_path(folder: Path, seed: Seed) -> Path { "{folder}/puzzle-{seed}.svg" }
 
-fn save(folder: Path, made: Puzzle) {
-  seed = made.recipe.seed
+// Runs take turns to save, or one's puzzle could end up beside another's key.
+fn take_turn(folder: Path) -> io.Lock {
   io.make_folders(folder)
+  io.lock("{folder}/")
+}
 
-  // Runs take turns, or one's puzzle could end up beside another's key.
-  _lock = io.lock("{folder}/")
+fn save_replacing(folder: Path, made: Puzzle) {
+  seed = made.recipe.seed
+  _lock = take_turn(folder)
 
   // An older puzzle for this seed may have had other options, so it can't stay beside the new key.
   io.remove(puzzle_path(folder, seed))
@@ -67,14 +75,53 @@ fn save(folder: Path, made: Puzzle) {
   io.save(puzzle_path(folder, seed), sheets.puzzle_sheet(made))
 }
 
+// Saves nothing and returns false if another run took the seed while this puzzle was being made.
+fn save_if_free(folder: Path, made: Puzzle) -> Bool {
+  seed = made.recipe.seed
+  _lock = take_turn(folder)
+  if is_taken(folder, seed) { return false }
+
+  io.save_new(key_path(folder, seed), sheets.key_sheet(made))
+  io.save_new(puzzle_path(folder, seed), sheets.puzzle_sheet(made))
+  true
+}
+
+fn is_taken(folder: Path, seed: Seed) -> Bool {
+  io.exists(key_path(folder, seed)) or io.exists(puzzle_path(folder, seed))
+}
+
+// The range grows with each miss, so that even a folder with all of the first million has room.
+fn draw_free_seed(folder: Path) -> Seed {
+  var range = 1_000_000
+  loop {
+    seed = Random.below(range)
+    if not is_taken(folder, seed) { return seed }
+    range += 1
+  }
+}
+
+// Returns the seed of the puzzle that it saved.
+fn make_and_save(folder: Path, options: Options) -> Seed {
+  if options.seed is some(seed) {
+    save_replacing(folder, puzzle.make(options.recipe(seed)))
+    return seed
+  }
+
+  loop {
+    seed = draw_free_seed(folder)
+    if save_if_free(folder, puzzle.make(options.recipe(seed))) { return seed }
+  }
+}
+
 fn main() -> u8 {
   options = cli.read<Options>("ashore") catch e { return cli.report(e) }
-  seed = options.seed else Random.below(1_000_000)
-  recipe = Recipe { seed, size: options.size, markers: options.markers, fog: options.fog }
-  made = puzzle.make(recipe) catch problem { return io.report(1, "ashore: {problem.message}") }
-
   folder = options.folder.path()
-  save(folder, made) catch e { return io.report(3, "ashore: {e}") }
+  seed = make_and_save(folder, options) catch e {
+    return match e {
+      puzzle.Problem(problem) => io.report(1, "ashore: {problem.message}")
+      io.Error(reason) => io.report(3, "ashore: {reason}")
+    }
+  }
 
   Console.print("{key_path(folder, seed)}")
   Console.print("{puzzle_path(folder, seed)}")

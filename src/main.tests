@@ -154,7 +154,7 @@ LoadedDice is Random {
   fn below(edit self, n: Int) -> Int {
     if n < 1_000_000 { return 0 }
     @rolls += 1
-    @seeds[(@rolls - 1) % @seeds.size]
+    min(@seeds[(@rolls - 1) % @seeds.size], n - 1)
   }
 
   forward bytes
@@ -193,6 +193,38 @@ test "with no seed, a run passes over every seed that has a key or a puzzle" wit
     expect earlier.all(path => saved(path) == "an old sheet")
     for path in paths_for(free).lines() {
       expect footer(path) == "{free} · size 12 · markers 1 · fog 0"
+    }
+  })
+}
+
+test "with no seed, a run that keeps missing goes on past the first million" with scenarios {
+  with_draws([1_000_000], () => {
+    write_file("club/key-999999.svg", "an old key")
+    expect run_command("club {quick}") == CommandResult { stdout: paths_for(1_000_000) }
+  })
+}
+
+test "a run that's given a seed replaces that seed's files" with scenarios {
+  with_tool(() => {
+    for name in ["key", "puzzle"] { write_file("club/{name}-7.svg", "an old {name}\n") }
+    expect run_command("club --seed 7 --size 16") == CommandResult { stdout: paths_for(7) }
+    for path in paths_for(7).lines() { expect footer(path) == "7 · size 16 · markers 8 · fog 30" }
+  })
+}
+
+test "whatever goes wrong, a run with no seed keeps old sheets and saves its key first"
+    with scenarios {
+  set_time_limit(120s)
+  with_draws([7, 8], () => {
+    for path in paths_for(7).lines() { write_file(path, "an old sheet") }
+
+    result = simulate(() => run_command("club {quick}"))
+
+    expect paths_for(7).lines().all(path => saved(path) == "an old sheet")
+    if footer("club/puzzle-8.svg") is some(options) { expect footer("club/key-8.svg") == options }
+    if result.exit_code == 3 { expect result.stdout == "" }
+    if result.exit_code == 0 or result.stdout != "" {
+      expect footer("club/puzzle-8.svg") == "8 · size 12 · markers 1 · fog 0"
     }
   })
 }
