@@ -81,11 +81,12 @@ puzzle's sheet depends on, they stop short of the SVG.
   the key's list of answers is read.
 - How the sheets look, by a small model of an SVG viewer and not a real one: the colors of land and
   sea, the letters, the pen's width, the order of layers, and the size of the ship and the page.
+- That two sample seeds still make the same puzzles and keys as in earlier versions.
 - That no word or letter is smaller than on the default sheet.
 - That each sheet asks a browser for paper of its own size. Printing was only tried by hand, to PDF in
   Chromium.
 - That the sheets are saved under the paths that are printed, and that a run with no `--seed` finds a
-  free one, alone or beside other runs.
+  free seed, alone or beside other runs.
 - That a failing disk, a kill, a power cut or two runs at once never leave a puzzle without its own
   key.
 

@@ -1,5 +1,7 @@
 // These tests judge the finished sheets by their text alone.
+import codec
 import colors
+import sha256
 import ./reader { Spot }
 import ./viewer
 
@@ -346,4 +348,17 @@ test "the frame, the ship and the markers are drawn at the sizes that were check
     expect 0.9 < picture.ship_reach() / F64(puzzle.ship_radius(recipe.size)) <= 1.0
     expect picture.pins().all(pin => 30.0 <= pin.radius <= 40.0)
   }
+}
+
+// A club makes a lost key again from the printed seed. The page's size is left out of the digest.
+test "a seed and its options go on making the same map, routes and answers" {
+  set_time_limit(120s)
+  (recipe, digest) = each(
+    (Recipe { seed: 2, size: 12, markers: 4, fog: 30 }, "4abc88df8f78a89b"),
+    (usual, "a7083dbc6cbf0d89"),
+  )
+
+  (question, key) = both_sheets(recipe)
+  drawn = [question, key].map(sheet => sheet.cut_text("</style>").1 else panic("no style")).join("")
+  expect codec.hex(sha256.sha256(drawn)[..8]) == digest
 }
