@@ -14,6 +14,12 @@ None.
 8. The dots along a route on the key add up to its count, and no two routes cross.
 9. No sheet's words are smaller than those on the default sheet.
 10. A run with no `--seed` never replaces or removes a sheet.
+11. At a level, every count on the key is within the level's range.
+12. No way to a marker crosses fewer shores than its level says. A way starts at the ship or anywhere
+    on the frame, and may use any gap in the fog, however narrow.
+13. At hard, every straight line from a marker to the frame or the ship runs into fog.
+
+The first ten hold at every level too.
 
 ## Other rules
 - The known spot is a ship, which is always in the open sea.
@@ -28,8 +34,9 @@ None.
   is favored. On a crowded map, that keeps the split close to half and half, and options that only
   fit with most markers on one side are refused.
 - Land and sea are equally likely over all the markers, but the outermost spots that are deep enough
-  tend to be on one side. So the first and last letters are ashore about 60% of the time on the usual
-  map, nearly 75% with 26 markers, and under a third of the time at size 12.
+  tend to be on one side. So with no level, the first and last letters are ashore about 60% of the
+  time on the usual map, nearly 75% with 26 markers, and under a third of the time at size 12.
+- At a level, the coins are tossed letter by letter, so no letter leans to either side.
 - Markers are lettered from the top of the map down. Each has several shores between it and the map's
   edge in each of eight directions: at least 2 on the smallest map, and 5 on the usual one.
 - `--fog` is the least that's hidden. The last cloud may hide a little more.
@@ -37,7 +44,12 @@ None.
 - The key's routes branch from each other, so one may not be the shortest way to its marker.
 - If an island has no room for the markers, the fog or the routes, up to seven more are grown before
   giving up.
-- Both sheets print the seed and the options.
+- A level that can't be met is refused, and never swapped for an easier sheet.
+- At a level's defaults, every seed from 0 to 199 makes a puzzle within five seconds.
+- At every level the fog comes in ragged banks over the coast, and not as a fence in the open sea.
+- A seed grows a different island at each level, and without one.
+- Both sheets print the seed and the options. A level is beside the title, and ends the options.
+- A run only looks at and touches its own two names, so one seed can have sheets at every level.
 - A run saves the key first, and one with `--seed` removes that seed's old puzzle before that, so a
   failure never leaves a puzzle without its own key. Runs that share a folder take turns to save.
 - A drawn seed is below a million at first, and the range grows by one with each seed that's taken, so
