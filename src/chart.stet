@@ -25,7 +25,7 @@ const last_resort_cost = 600
 pub data Waypoint { spot: Point, room: Int }
 
 // `from` and `to` are the numbers of waypoints, and the link can be followed either way.
-type Link { from: Int, to: Int, cost: u32, is_open: Bool = true }
+type Link { from: Int, to: Int, crossings: Int, cost: u32, is_open: Bool = true }
 
 fn Link.leg(self, waypoints: [Waypoint]) -> Segment {
   Segment { from: waypoints[@from].spot, to: waypoints[@to].spot }
@@ -47,7 +47,7 @@ pub fn Chart.new(shore: Coast, width: Int, ship: Point) -> Chart {
       leg = Segment { from: spot, to: spots[to] }
       crossings = plain_crossings(shore, shore_grid, leg) else return
       cost = leg.squared_length().isqrt() + bend_cost + crossing_cost * crossings
-      links.push(Link { from, to, cost: u32(cost) })
+      links.push(Link { from, to, crossings, cost: u32(cost) })
     })
   }
 
@@ -192,3 +192,62 @@ pub fn Chart.search(self, starts: [graph.Step], dead_ends: [Int]) -> graph.Short
 }
 
 pub const from_ship: [graph.Step; 1] = [graph.Step { to: 0, cost: 0 }]
+
+pub fn Chart.crossings_between(self, from: Int, to: Int) -> Int {
+  i = @network.successors(from).find(u32(to)) else panic("the two waypoints are linked")
+  @links[@network.out_edges(from)[i]].crossings
+}
+
+// The least and the most shores that a route may cross.
+pub data Counts { least: Int, most: Int }
+
+pub fn Counts.has(self, count: Int) -> Bool { @least <= count <= @most }
+
+// A waypoint that a path may start from, with the shores that were crossed on the way to it.
+pub data Start { waypoint: Int, cost: u32, count: Int }
+
+// Returns the waypoints of the best open path to the goal whose count is in range. It
+// passes through no dead end, and no start but its own.
+pub fn Chart.counted_path(
+  self,
+  starts: [Start],
+  dead_ends: [Int],
+  goal: Int,
+  counts: Counts,
+) -> List<Int>? {
+  // The search has a node for each waypoint and each count that it may be reached with.
+  layers = counts.most + 1
+  var search = graph.Search.new(@waypoints.size * layers)
+  search.start(starts.map(start => graph.Step {
+    to: start.waypoint * layers + start.count,
+    cost: start.cost,
+  }))
+
+  var is_barred = List.filled(@waypoints.size, false)
+  for start in starts { is_barred[start.waypoint] = true }
+  for end in dead_ends { is_barred[end] = end != goal }
+
+  // Once a waypoint is reached with a count that's high enough, a longer path needs a lower one.
+  var count_to_beat = List.filled(@waypoints.size, layers)
+  while search.next() is some((node, _)) {
+    (at, count) = (node / layers, node % layers)
+    if count >= count_to_beat[at] { continue }
+    if count >= counts.least { count_to_beat[at] = count }
+    if at == goal {
+      if count < counts.least { continue }
+      return (try search.paths.path(node)).nodes.map(each => each / layers)
+    }
+
+    last_edge = search.paths.last_step(node)?.1
+    for i, edge in @network.out_edges(at) {
+      (link, to) = (@links[edge], @network.successors(at)[i])
+      next_count = count + link.crossings
+      if not link.is_open or is_barred[to] or edge == last_edge { continue }
+      if next_count < count_to_beat[to] {
+        _ = search.relax(graph.Step { to: to * layers + next_count, cost: link.cost, edge })
+      }
+    }
+  }
+
+  none
+}

@@ -1,7 +1,7 @@
 // Plans the routes that the key draws. They branch from one another like a tree, so that the key
 // stays tidy, and each crossing has the same number on every route that goes through it.
 import graph
-import ./chart { Chart, Waypoint }
+import ./chart { Chart, Counts, Start, Waypoint }
 import ./coast { Coast }
 import ./geometry { Point, Segment }
 import ./sides
@@ -23,7 +23,9 @@ const corner_clearance = 21
 const max_drafts = 12
 
 // The way from the ship to a waypoint on the tree.
-type Branch { spots: List<Point>, cost: Int }
+type Branch { spots: List<Point>, cost: Int, count: Int }
+
+fn Branch.shared_cost(self) -> u32 { u32(@cost * shared_percent / 100) }
 
 pub spec fn lead_to(routes: [List<Point>], markers: [Int], waypoints: [Waypoint]) -> Bool {
   routes.size == markers.size
@@ -31,13 +33,23 @@ pub spec fn lead_to(routes: [List<Point>], markers: [Int], waypoints: [Waypoint]
 }
 
 // Plans the routes over again, away from any legs that ran into each other, until none do. Returns
-// none if they keep doing so. There has to be a way to every marker.
-pub fn untangled(shore: Coast, edit chart: Chart, markers: [Int]) -> List<List<Point>>? {
+// none if they keep doing so, or if one can't keep to `counts`. There has to be a way to every
+// marker.
+pub fn untangled(
+  shore: Coast,
+  edit chart: Chart,
+  markers: [Int],
+  counts: Counts? = none,
+) -> List<List<Point>>? {
   claim if result is some(routes) { lead_to(routes, markers, chart.waypoints) }
 
   for _ in 0..max_drafts {
     var draft = copy chart
-    routes = plan(edit draft, markers) else panic("the fog leaves a way to every marker")
+    routes = plan(edit draft, markers, counts) else {
+      if counts is none { panic("the fog leaves a way to every marker") }
+      return none
+    }
+
     tangled = tangled_legs(shore, routes)
     if tangled.is_empty() { return routes }
 
@@ -77,26 +89,21 @@ fn runs_into(a: DottedLeg, b: DottedLeg) -> Bool {
 
 // Returns the corners of a route from the ship to each marker, or none if one is cut off. Each
 // keeps clear of the earlier ones where that's easy.
-fn plan(edit chart: Chart, markers: [Int]) -> List<List<Point>>? {
+fn plan(edit chart: Chart, markers: [Int], counts: Counts? = none) -> List<List<Point>>? {
   claim if result is some(routes) { lead_to(routes, markers, chart.waypoints) }
 
-  var tree = Map.of_pairs([(0, Branch { spots: [chart.waypoints[0].spot], cost: 0 })])
+  var tree = Map.of_pairs([(0, Branch { spots: [chart.waypoints[0].spot], cost: 0, count: 0 })])
   var routes = List<List<Point>>()
   for marker in markers {
-    starts = tree.map((waypoint, branch) => graph.Step {
-      to: waypoint,
-      cost: u32(branch.cost * shared_percent / 100),
-    })
-
-    found = chart.search(starts, markers)
-    nodes = (try found.path(marker)).nodes
-
+    nodes = try path_from(tree, chart, marker, markers, counts)
     fork = nodes.find_last_where(node => tree.has(node)) else panic("a path starts on the tree")
     var branch = tree.get(nodes[fork]) else panic("the fork is on the tree")
-    for node in nodes[fork + 1..] {
+    for at in fork + 1..nodes.size {
+      (last, node) = (nodes[at - 1], nodes[at])
       leg = Segment { from: branch.spots[branch.spots.size - 1], to: chart.waypoints[node].spot }
       chart.discourage_near(leg, route_spacing, other => crowds(leg, other))
       branch.cost += leg.squared_length().isqrt()
+      branch.count += chart.crossings_between(last, node)
       branch.spots.push(leg.to)
       tree[node] = branch
     }
@@ -106,6 +113,33 @@ fn plan(edit chart: Chart, markers: [Int]) -> List<List<Point>>? {
   }
 
   routes
+}
+
+// Returns the waypoints of the best path from somewhere on the tree to the marker.
+fn path_from(
+  tree: Map<Int, Branch>,
+  chart: Chart,
+  marker: Int,
+  markers: [Int],
+  counts: Counts?,
+) -> List<Int>? {
+  if counts is some(range) {
+    starts = tree.map((waypoint, branch) => Start {
+      waypoint,
+      cost: branch.shared_cost(),
+      count: branch.count,
+    })
+
+    return chart.counted_path(
+      starts.filter(start => not markers.has(start.waypoint)),
+      markers,
+      marker,
+      range,
+    )
+  }
+
+  starts = tree.map((waypoint, branch) => graph.Step { to: waypoint, cost: branch.shared_cost() })
+  (try chart.search(starts, markers).path(marker)).nodes.map(node => Int(node))
 }
 
 // Returns true if two legs fork at less than 60 degrees, or come near each other without forking.

@@ -1,3 +1,5 @@
+import random
+import ./growth
 import ./shapes { peanut, valid }
 
 const ship = Point { x: 100, y: 100 }
@@ -43,4 +45,47 @@ test "legs crowd if they fork narrowly, cross or run side by side" {
   expect crowds(leg, Segment { from: Point { x: 250, y: 0 }, to: Point { x: 250, y: 200 } })
   expect crowds(leg, Segment { from: Point { x: 0, y: 140 }, to: Point { x: 500, y: 140 } })
   expect not crowds(leg, Segment { from: Point { x: 0, y: 160 }, to: Point { x: 500, y: 160 } })
+}
+
+fn count_of(shore: Coast, route: [Point]) -> Int {
+  sides.crossings(shore, route)?.size else panic("a route grazes the coast")
+}
+
+test "routes go out of their way to keep their counts in range" {
+  var rng = random.new(1)
+  shore = growth.grow(16, edit rng) else panic("no coast")
+  clear = Chart.new(shore, growth.map_width(16), ship)
+  markers = [(420, 420), (1500, 700), (1000, 1000), (1300, 1500)].map(
+    at => nearest_waypoint(clear, at.0, at.1)
+  )
+
+  for (least, most) in [(0, 1), (2, 3)] {
+    var chart = copy clear
+    counts = Counts { least, most }
+    direct = plan(edit chart, markers) else panic("no routes")
+    expect not direct.all(route => counts.has(count_of(shore, route)))
+
+    chart = copy clear
+    routes = untangled(shore, edit chart, markers, counts) else panic("no routes")
+    expect routes.map(route => route.last()) == direct.map(route => route.last())
+    expect routes.all(route => least <= count_of(shore, route) <= most)
+  }
+}
+
+test "a marker on land has no route that crosses no shore" {
+  shore = valid(peanut(100.0))
+  var chart = Chart.new(shore, 2000, ship)
+  marker = nearest_waypoint(chart, 1400, 1000)
+  expect untangled(shore, edit chart, [marker], Counts { least: 0, most: 0 }) is none
+  expect untangled(shore, edit chart, [marker], Counts { least: 0, most: 1 }) is not none
+}
+
+test "a route to the open sea takes in some land if its count would be too low" {
+  shore = valid(peanut(100.0))
+  var chart = Chart.new(shore, 2000, ship)
+  marker = nearest_waypoint(chart, 1000, 1500)
+  expect count_of(
+    shore,
+    (plan(edit chart, [marker], Counts { least: 4, most: 7 }) else panic("no route"))[0],
+  ) == 4
 }
