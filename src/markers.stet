@@ -48,13 +48,15 @@ pub spec fn are_deep(numbers: [Int], chart: Chart, shore: Coast, width: Int) -> 
 pub data Placement { tossed: List<Int>, opposite: List<Int> }
 
 // Returns none if there isn't room for that many markers. A crowded island has more room on one
-// side than on the other, so a toss that only fits one way round would favor that side.
+// side than on the other, so a toss that only fits one way round would favor that side. With
+// `by_letter`, the first coin is A's and so on, so that no letter leans to one side either.
 pub fn place(
   shore: Coast,
   chart: Chart,
   width: Int,
   count: MarkerCount,
   edit rng: random.Rng,
+  by_letter: Bool = false,
 ) -> Placement? {
   claim if result is some(placement) {
     placement.tossed.size == count and are_deep(placement.tossed, chart, shore, width)
@@ -62,6 +64,9 @@ pub fn place(
 
   wanted = max(count * candidates_per_marker, min_candidates)
   var candidates = by_side(shore, chart, deep_waypoints(shore, chart, width, wanted, edit rng))
+  if by_letter {
+    candidates.band_ends = band_ends(chart, candidates.ashore + candidates.at_sea, count)
+  }
 
   for _ in 0..max_tosses {
     tosses = List.filled_by(count, _ => rng.chance(0.5))
@@ -90,7 +95,10 @@ fn spread_out(chart: Chart, width: Int, candidates: Candidates, tosses: [Bool]) 
     var chosen = List<Int>()
     for is_ashore in tosses {
       choices = if is_ashore { candidates.ashore } else { candidates.at_sea }
-      number = choices.first_where(choice => is_apart(chart, choice, chosen, spacing)) else break
+      number = choices.first_where(choice => {
+        candidates.can_come_next(chart, choice, chosen) and is_apart(chart, choice, chosen, spacing)
+      }) else break
+
       chosen.push(number)
     }
 
@@ -103,7 +111,22 @@ fn spread_out(chart: Chart, width: Int, candidates: Candidates, tosses: [Bool]) 
 }
 
 // There are more of these on land if the least depth is odd, and at sea if it's even.
-type Candidates { ashore: List<Int>, at_sea: List<Int> }
+// If there are `band_ends`, they're how far down the map each letter may be.
+type Candidates { ashore: List<Int>, at_sea: List<Int>, band_ends: List<Int> = [] }
+
+// Cuts the map into bands, from the top down, which each have the same share of the waypoints.
+fn band_ends(chart: Chart, numbers: [Int], count: Int) -> List<Int> {
+  if numbers.is_empty() { return [] }
+  heights = numbers.map(number => chart.waypoints[number].spot.y).sorted()
+  List.filled_by(count, band => heights[((band + 1) * heights.size).ceil_div(count) - 1])
+}
+
+// With bands, the markers are chosen in the order of their letters.
+fn Candidates.can_come_next(self, chart: Chart, number: Int, chosen: [Int]) -> Bool {
+  end = @band_ends.get(chosen.size) else return true
+  y = chart.waypoints[number].spot.y
+  y <= end and chosen.all(other => chart.waypoints[other].spot.y <= y)
+}
 
 fn by_side(shore: Coast, chart: Chart, numbers: [Int]) -> Candidates {
   ashore = numbers.filter(number => sides.is_land(shore, chart.waypoints[number].spot))

@@ -53,3 +53,22 @@ test "the opposite placement has each marker on the other side" {
     expect tossed.ashore.size == opposite.at_sea.size and tossed.at_sea.size == opposite.ashore.size
   }
 }
+
+test "tossed by letter, the opposite placement has each letter on the other side" {
+  set_time_limit(120s)
+  var rng = random.new(1)
+  shore = growth.grow(12, edit rng) else panic("no coast")
+  width = growth.map_width(12)
+  chart = Chart.new(shore, width, ship)
+
+  var patterns = Set<List<Bool>>()
+  for _ in 0..40 {
+    placement = place(shore, chart, width, 3, edit rng, by_letter: true) else panic("no room")
+    tossed = placement.tossed.map(number => sides.is_land(shore, chart.waypoints[number].spot))
+    expect placement.opposite.map(number => sides.is_land(shore, chart.waypoints[number].spot))
+      == tossed.map(is_ashore => not is_ashore)
+    patterns.add(tossed)
+  }
+
+  expect patterns.size == 8
+}
