@@ -170,7 +170,13 @@ pub fn Chart.is_open(self, path: graph.ShortestPath) -> Bool {
 }
 
 // Finds the best open paths from the starts. A path may end at one of `dead_ends`, but not go on.
-pub fn Chart.search(self, starts: [graph.Step], dead_ends: [Int]) -> graph.ShortestPaths {
+// `toll` is added to its cost for each shore that it crosses.
+pub fn Chart.search(
+  self,
+  starts: [graph.Step],
+  dead_ends: [Int],
+  toll: Int = 0,
+) -> graph.ShortestPaths {
   var search = graph.Search.new(@waypoints.size)
 
   // allow(slow-guard): it looks at each start once, as the search itself does
@@ -181,7 +187,7 @@ pub fn Chart.search(self, starts: [graph.Step], dead_ends: [Int]) -> graph.Short
       if @links[edge].is_open {
         _ = search.relax(graph.Step {
           to: @network.successors(at)[i],
-          cost: @links[edge].cost,
+          cost: u32(@links[edge].cost + toll * @links[edge].crossings),
           edge,
         })
       }
@@ -192,6 +198,10 @@ pub fn Chart.search(self, starts: [graph.Step], dead_ends: [Int]) -> graph.Short
 }
 
 pub const from_ship: [graph.Step; 1] = [graph.Step { to: 0, cost: 0 }]
+
+pub fn Chart.crossings_along(self, path: graph.ShortestPath) -> Int {
+  path.edges.sum(number => @links[number].crossings)
+}
 
 pub fn Chart.crossings_between(self, from: Int, to: Int) -> Int {
   i = @network.successors(from).find(u32(to)) else panic("the two waypoints are linked")
@@ -218,6 +228,8 @@ pub fn Chart.counted_path(
   // The search has a node for each waypoint and each count that it may be reached with.
   layers = counts.most + 1
   var search = graph.Search.new(@waypoints.size * layers)
+
+  // allow(slow-guard): it looks at each start once, as the search itself does
   search.start(starts.map(start => graph.Step {
     to: start.waypoint * layers + start.count,
     cost: start.cost,

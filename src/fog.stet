@@ -8,6 +8,7 @@ import random
 import ./chart { Chart, from_ship }
 import ./coast { Coast }
 import ./geometry { Point, Segment, square }
+import ./levels { Level }
 
 // The share of the coast to hide. Beyond this, the routes and markers often need all that's left.
 pub type FogPercent = Int where 0 <= it <= 60
@@ -18,6 +19,9 @@ const marker_clearance = 110
 
 const clouds_per_bank = 4
 const max_banks = 600
+
+// This is more than any path is long, so a search that charges it finds the fewest crossings.
+const crossing_toll = 10_000_000
 
 // The fog is made of overlapping discs.
 pub data Puff { center: Point, radius: Radius }
@@ -36,8 +40,9 @@ pub spec fn hides(puffs: [Puff], percent: Int, shore: Coast) -> Bool {
   100 * shore.points.count(point => is_hidden(point, puffs)) >= percent * shore.points.size
 }
 
-// What the fog has to leave in sight. `markers` are the numbers of waypoints.
-pub data Landmarks { width: Int, ship_radius: Int, markers: List<Int> }
+// What the fog has to leave in sight. `markers` are the numbers of waypoints. At a level, each
+// needs a path whose count isn't too high for it.
+pub data Landmarks { width: Int, ship_radius: Int, markers: List<Int>, level: Level? = none }
 
 // Returns fog that hides at least `percent` of the coast, and closes the links that it covers.
 // Returns none if it can't hide that much.
@@ -50,7 +55,7 @@ pub fn roll_in(
 ) -> List<Puff>? {
   claim if result is some(puffs) { hides(puffs, percent, shore) }
 
-  var paths = try paths_to(chart, landmarks.markers)
+  var paths = try paths_to(chart, landmarks.markers, landmarks.level)
   var puffs = List<Puff>(), in_sight = copy shore.points
   max_in_sight = shore.points.size * (100 - percent) / 100
   cloud_radius = F64(landmarks.width) / 40.0 + 40.0
@@ -138,7 +143,7 @@ fn settle(
 
   if paths.all(path => chart.is_open(path)) { return true }
 
-  paths = paths_to(chart, landmarks.markers) else {
+  paths = paths_to(chart, landmarks.markers, landmarks.level) else {
     chart.reopen(closed)
     return false
   }
@@ -146,8 +151,9 @@ fn settle(
   true
 }
 
-fn paths_to(chart: Chart, markers: [Int]) -> List<graph.ShortestPath>? {
-  found = chart.search(from_ship, markers)
-  paths = markers.filter_map(marker => found.path(marker))
+fn paths_to(chart: Chart, markers: [Int], level: Level? = none) -> List<graph.ShortestPath>? {
+  found = chart.search(from_ship, markers, if level is none { 0 } else { crossing_toll })
+  var paths = markers.filter_map(marker => found.path(marker))
+  if level?.most is some(most) { paths.retain(path => chart.crossings_along(path) <= most) }
   if paths.size == markers.size { paths } else { none }
 }

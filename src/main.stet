@@ -2,21 +2,23 @@ import cli
 import io
 import ./fog { FogPercent }
 import ./growth { MapSize }
+import ./levels { Level }
 import ./markers { MarkerCount }
 import ./puzzle { Puzzle, Recipe, Seed }
 import ./sheets
 
 // Makes a puzzle with one winding coastline, and saves it in FOLDER as puzzle-SEED.svg, with its
-// key as key-SEED.svg.
+// key as key-SEED.svg. With a level, they're puzzle-SEED-LEVEL.svg and key-SEED-LEVEL.svg.
 data Options {
   folder: cli.File,
   seed: Seed?,  // the same seed and options make the same puzzle, and it's random if left out
-  size: MapSize = 36,  // about how many channels lie across the island
-  markers: MarkerCount = 8,  // how many spots to ask about
-  fog: FogPercent = 30,  // the percentage of the coast to hide
+  level: Level?,  // how hard the puzzle is, which also sets the defaults of the next three
+  size: MapSize?,  // about how many channels lie across the island, by default 36 with no level
+  markers: MarkerCount?,  // how many spots to ask about, by default 8 with no level
+  fog: FogPercent?,  // the percentage of the coast to hide, by default 30 with no level
 }
 
-Options is cli.Cli { folder as "FOLDER" }
+Options is cli.Cli { folder as "FOLDER", level as "--level" }
 
 // Printing to a closed pipe ends the run, so once the options are read, nothing is printed until
 // both sheets are saved.
@@ -52,12 +54,23 @@ spec fn was_given_a_seed() -> Bool {
 }
 
 fn Options.recipe(self, seed: Seed) -> Recipe {
-  Recipe { seed, size: @size, markers: @markers, fog: @fog }
+  Recipe {
+    seed,
+    size: @size else @level?.size else 36,
+    markers: @markers else @level?.markers else 8,
+    fog: @fog else @level?.fog else 30,
+    level: @level,
+  }
 }
 
-fn key_path(folder: Path, seed: Seed) -> Path { "{folder}/key-{seed}.svg" }
+// What tells one pair of sheets in a folder from another.
+fn label(recipe: Recipe) -> Text {
+  if recipe.level is some(level) { "{recipe.seed}-{level.name}" } else { "{recipe.seed}" }
+}
 
-fn puzzle_path(folder: Path, seed: Seed) -> Path { "{folder}/puzzle-{seed}.svg" }
+fn key_path(folder: Path, recipe: Recipe) -> Path { "{folder}/key-{label(recipe)}.svg" }
+
+fn puzzle_path(folder: Path, recipe: Recipe) -> Path { "{folder}/puzzle-{label(recipe)}.svg" }
 
 // Runs take turns to save, or one's puzzle could end up beside another's key.
 fn take_turn(folder: Path) -> io.Lock {
@@ -66,36 +79,34 @@ fn take_turn(folder: Path) -> io.Lock {
 }
 
 fn save_replacing(folder: Path, made: Puzzle) {
-  seed = made.recipe.seed
   _lock = take_turn(folder)
 
   // An older puzzle for this seed may have had other options, so it can't stay beside the new key.
-  io.remove(puzzle_path(folder, seed))
-  io.save(key_path(folder, seed), sheets.key_sheet(made))
-  io.save(puzzle_path(folder, seed), sheets.puzzle_sheet(made))
+  io.remove(puzzle_path(folder, made.recipe))
+  io.save(key_path(folder, made.recipe), sheets.key_sheet(made))
+  io.save(puzzle_path(folder, made.recipe), sheets.puzzle_sheet(made))
 }
 
 // Saves nothing and returns false if another run took the seed while this puzzle was being made.
 fn save_if_free(folder: Path, made: Puzzle) -> Bool {
-  seed = made.recipe.seed
   _lock = take_turn(folder)
-  if is_taken(folder, seed) { return false }
+  if is_taken(folder, made.recipe) { return false }
 
-  io.save_new(key_path(folder, seed), sheets.key_sheet(made))
-  io.save_new(puzzle_path(folder, seed), sheets.puzzle_sheet(made))
+  io.save_new(key_path(folder, made.recipe), sheets.key_sheet(made))
+  io.save_new(puzzle_path(folder, made.recipe), sheets.puzzle_sheet(made))
   true
 }
 
-fn is_taken(folder: Path, seed: Seed) -> Bool {
-  io.exists(key_path(folder, seed)) or io.exists(puzzle_path(folder, seed))
+fn is_taken(folder: Path, recipe: Recipe) -> Bool {
+  io.exists(key_path(folder, recipe)) or io.exists(puzzle_path(folder, recipe))
 }
 
 // The range grows with each miss, so that even a folder with all of the first million has room.
-fn draw_free_seed(folder: Path) -> Seed {
+fn draw_free_seed(folder: Path, options: Options) -> Seed {
   var range = 1_000_000
   loop {
     seed = Random.below(range)
-    if not is_taken(folder, seed) { return seed }
+    if not is_taken(folder, options.recipe(seed)) { return seed }
     range += 1
   }
 }
@@ -108,9 +119,14 @@ fn make_and_save(folder: Path, options: Options) -> Seed {
   }
 
   loop {
-    seed = draw_free_seed(folder)
+    seed = draw_free_seed(folder, options)
     if save_if_free(folder, puzzle.make(options.recipe(seed))) { return seed }
   }
+}
+
+fn refusal(problem: puzzle.Problem, level: Level?) -> LogLine {
+  wanted = level else return "ashore: {problem.message}"
+  "ashore: level {wanted.name} can't be met: {problem.message}"
 }
 
 fn main() -> u8 {
@@ -118,12 +134,12 @@ fn main() -> u8 {
   folder = options.folder.path()
   seed = make_and_save(folder, options) catch e {
     return match e {
-      puzzle.Problem(problem) => io.report(1, "ashore: {problem.message}")
+      puzzle.Problem(problem) => io.report(1, refusal(problem, options.level))
       io.Error(reason) => io.report(3, "ashore: {reason}")
     }
   }
 
-  Console.print("{key_path(folder, seed)}")
-  Console.print("{puzzle_path(folder, seed)}")
+  Console.print("{key_path(folder, options.recipe(seed))}")
+  Console.print("{puzzle_path(folder, options.recipe(seed))}")
   0
 }

@@ -253,3 +253,71 @@ test "a run with no seed takes turns with another that draws or is given the sam
     each((fresh, "club --size 12 --markers 2 --fog 0"), (fresh, given), (given, fresh))
   with_draws([7, 8], () => scenarios.check_concurrent(first, second))
 }
+
+fn paths_at(level: Str, seed: Int) -> Text {
+  "club/key-{seed}-{level}.svg\nclub/puzzle-{seed}-{level}.svg\n"
+}
+
+test "a level's options override its defaults, and both sheets print them and the level"
+    with scenarios {
+  set_time_limit(120s)
+  (level, seed, options, printed) = each(
+    ("easy", 2, "--markers 3 --fog 0", "size 20 · markers 3 · fog 0"),
+    ("easy", 2, "--size 14", "size 14 · markers 4 · fog 15"),
+  )
+
+  with_tool(() => {
+    expect run_command("club --seed {seed} --level {level} {options}")
+      == CommandResult { stdout: paths_at(level, seed) }
+    for path in paths_at(level, seed).lines() {
+      expect footer(path) == "{seed} · {printed} · level {level}"
+      expect saved(path).cut_text("font-size=\"42\">").1?.cut('<').0.ends_with(" ({level})") == true
+    }
+  })
+}
+
+test "a run at a level touches only its own two names" with scenarios {
+  others = ["club/key-7.svg/notes.txt", "club/puzzle-7.svg", "club/puzzle-7-hard.svg"]
+  with_tool(() => {
+    for path in others[..] + ["club/key-7-easy.svg"] { write_file(path, "an old sheet") }
+
+    expect run_command("club --seed 7 --level easy")
+      == CommandResult { stdout: paths_at("easy", 7) }
+    expect footer("club/key-7-easy.svg") == "7 · size 20 · markers 4 · fog 15 · level easy"
+    expect others.all(path => saved(path) == "an old sheet")
+  })
+}
+
+test "with no seed, only the run's own two names have to be free" with scenarios {
+  taken = "club/{each("key", "puzzle")}-7-easy.svg"
+  with_draws([7, 8], () => {
+    for path in [taken, "club/key-8.svg", "club/key-8-hard.svg"] {
+      write_file(path, "an old sheet")
+    }
+
+    expect run_command("club --level easy {quick}") == CommandResult { stdout: paths_at("easy", 8) }
+    expect run_command("club {quick}") == CommandResult { stdout: paths_for(7) }
+    expect saved(taken) == "an old sheet"
+  })
+}
+
+test "an unknown level is a wrong option" with scenarios {
+  with_tool(() => {
+    result = run_command("club --seed 3 --level {each("expert", "Easy", "")}")
+    expect result.exit_code == 2 and result.stdout == "" and result.stderr.contains("level")
+  })
+}
+
+test "a level that can't be met is named, and nothing is saved or removed" with scenarios {
+  set_time_limit(120s)
+  (level, options, advice) = ("easy", "--size 12 --markers 26", "try fewer")
+  with_tool(() => {
+    [key, question] = paths_at(level, 3).lines() else panic("there are two")
+    write_file(question, "an old puzzle")
+
+    result = run_command("club --seed 3 --level {level} {options}")
+    expect result.exit_code == 1 and result.stdout == ""
+    expect result.stderr.contains("level {level}") and result.stderr.contains(advice)
+    expect read_file(key) is none and saved(question) == "an old puzzle"
+  })
+}

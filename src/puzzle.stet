@@ -6,6 +6,7 @@ import ./coast { Coast }
 import ./fog { FogPercent, Puff }
 import ./geometry { Point, Segment, scaled_squared_distance, square }
 import ./growth { MapSize }
+import ./levels { Level }
 import ./markers { MarkerCount }
 import ./routes
 import ./sides { is_inside, leg_to }
@@ -13,11 +14,21 @@ import ./sides { is_inside, leg_to }
 const max_attempts = 8
 const max_fog_rolls = 3
 
+// A level asks more of the markers' spots, so it tries several sets of them on each island.
+const max_placements = 8
+
 // The coast and the routes stay this far inside the frame, which is enough for a marker's disc.
 const frame_margin = 40
 
 pub type Seed = Int where it >= 0
-pub data Recipe { seed: Seed, size: MapSize, markers: MarkerCount, fog: FogPercent }
+
+pub data Recipe {
+  seed: Seed,
+  size: MapSize,
+  markers: MarkerCount,
+  fog: FogPercent,
+  level: Level? = none,
+}
 
 // These are in the order that they can arise.
 pub table Problem | message: LogLine {
@@ -25,6 +36,7 @@ pub table Problem | message: LogLine {
   crowded         | "the folds have no room for that many markers, so try fewer or a larger --size"
   too_much_fog    | "that much fog would cut a marker off, so try less, fewer markers or a larger --size"
   tangled         | "the key's routes would overlap, so try fewer markers, less fog or a larger --size"
+  miscounted      | "no tidy routes had counts in range, so try fewer markers, less --fog or its usual --size"
 }
 
 // `route` runs from the ship to `spot`, and `crossings` are where it meets the coast.
@@ -45,6 +57,7 @@ pub type Puzzle {
   claim every marker in @markers { can_be_decided(marker, @shore, @ship, @puffs) }
   claim every marker in @markers { is_answered(marker, @shore, @ship) }
   claim are_easy_to_follow(@markers)
+  claim if @recipe.level is some(level) { has_counts_for(level, @markers) }
 
 // The marker is clearly off the shoreline, and a route leads to it from the ship without going near
 // the fog or grazing the coast.
@@ -119,8 +132,12 @@ fn leaves_dots_clear(marker: Marker, dots: [Point]) -> Bool {
   }
 }
 
-// Returns none unless everything is in the frame, the ship is at sea and in plain sight, and every
-// route is one that a reader could count along.
+fn has_counts_for(level: Level, all: [Marker]) -> Bool {
+  all.all(marker => level.counts().has(marker.crossings.size))
+}
+
+// Returns none unless everything is in the frame, the ship is at sea and in plain sight, every
+// route is one that a reader could count along, and the level is met.
 fn Puzzle.checked(
   recipe: Recipe,
   take shore: Coast,
@@ -149,6 +166,7 @@ fn Puzzle.checked(
   }
 
   if not are_easy_to_follow(answered) { return none }
+  if recipe.level is some(level) and not has_counts_for(level, answered) { return none }
   Puzzle { recipe, shore, ship, puffs, markers: answered }
 }
 
@@ -234,7 +252,7 @@ pub fn make(recipe: Recipe) -> Puzzle {
 
   var furthest = Problem.no_coast
   for number in 1..=max_attempts {
-    var rng = random.stream(recipe.seed, number)
+    var rng = random.stream(recipe.seed, first_stream(recipe.level) + number)
     return attempt(recipe, edit rng) catch problem {
       if Int(problem) > Int(furthest) { furthest = problem }
       continue
@@ -244,7 +262,41 @@ pub fn make(recipe: Recipe) -> Puzzle {
   fail furthest
 }
 
+// Each level has streams of its own, so that one group's island is no help with another's.
+fn first_stream(level: Level?) -> Int {
+  if level is some(chosen) { 1000 * (Int(chosen) + 1) } else { 0 }
+}
+
 fn attempt(recipe: Recipe, edit rng: random.Rng) -> Puzzle {
+  claim if succeeds { follows(result, recipe) and has_deep_markers(result) }
+
+  shore = growth.grow(recipe.size, edit rng) else fail Problem.no_coast
+  width = growth.map_width(recipe.size)
+
+  // The island is rounded, so there's always open sea in the map's corners.
+  inset = ship_radius(recipe.size) + 25
+  ship = Point { x: inset, y: width - inset }
+  chart = Chart.new(shore, width, ship)
+
+  var furthest = Problem.crowded
+  for _ in 0..if recipe.level is none { 1 } else { max_placements } {
+    return mark_out(recipe, shore, chart, ship, edit rng) catch problem {
+      if Int(problem) > Int(furthest) { furthest = problem }
+      continue
+    }
+  }
+
+  fail furthest
+}
+
+// Adds the markers, the fog and the routes to an island.
+fn mark_out(
+  recipe: Recipe,
+  shore: Coast,
+  chart: Chart,
+  ship: Point,
+  edit rng: random.Rng,
+) -> Puzzle {
   claim if succeeds { follows(result, recipe) and has_deep_markers(result) }
 
   // No puzzle is kept unless there were fog and routes for the opposite toss as well.
@@ -254,14 +306,10 @@ fn attempt(recipe: Recipe, edit rng: random.Rng) -> Puzzle {
     }
   }
 
-  shore = growth.grow(recipe.size, edit rng) else fail Problem.no_coast
   width = growth.map_width(recipe.size)
-
-  // The island is rounded, so there's always open sea in the map's corners.
-  inset = ship_radius(recipe.size) + 25
-  ship = Point { x: inset, y: width - inset }
-  chart = Chart.new(shore, width, ship)
-  placement = markers.place(shore, chart, width, recipe.markers, edit rng) else fail Problem.crowded
+  by_letter = recipe.level is not none
+  placement = markers.place(shore, chart, width, recipe.markers, edit rng, by_letter)
+    else fail Problem.crowded
 
   layout = lay_out(placement.tossed, recipe, shore, chart, edit rng)
 
@@ -291,7 +339,13 @@ fn lay_out(
 
   var furthest = Problem.too_much_fog
   width = growth.map_width(recipe.size)
-  landmarks = fog.Landmarks { width, ship_radius: ship_radius(recipe.size), markers: numbers }
+  landmarks = fog.Landmarks {
+    width,
+    ship_radius: ship_radius(recipe.size),
+    markers: numbers,
+    level: recipe.level,
+  }
+
   for _ in 0..max_fog_rolls {
     var chart = copy clear
     for number in numbers {
@@ -303,11 +357,11 @@ fn lay_out(
     }
 
     puffs = fog.roll_in(shore, edit chart, landmarks, recipe.fog, edit rng) else continue
-    if routes.untangled(shore, edit chart, numbers) is some(planned) {
+    if routes.untangled(shore, edit chart, numbers, recipe.level?.counts()) is some(planned) {
       return Layout { puffs, planned }
     }
 
-    furthest = :tangled
+    furthest = if recipe.level is none { :tangled } else { :miscounted }
   }
 
   fail furthest

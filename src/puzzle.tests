@@ -81,3 +81,23 @@ test "a puzzle that can't be made says why" {
   expect make(Recipe { seed: 1, size: 12, markers: 12, fog: 60 }) fails :too_much_fog
   expect make(Recipe { seed: 8, size: 12, markers: 8, fog: 60 }) fails :tangled
 }
+
+test "a count that's outside the level's range is refused" {
+  (recipe, shore) = (Recipe { ..plain, level: :easy }, valid(circle(300.0)))
+  for count in 1..=8 {
+    // The route spirals in and out of the island.
+    var route: List<Point> = [ship]
+    for i in 0..count {
+      (radius, angle) = (if i % 2 == 0 { 200.0 } else { 450.0 }, 3.3 + 0.5 * F64(i))
+      route.push(Point.nearest(1000.0 + radius * angle.cos(), 1000.0 + radius * angle.sin()))
+    }
+
+    expect Puzzle.checked(plain, shore, ship, [], [route])?.markers[0].crossings.size == count
+    expect (Puzzle.checked(recipe, shore, ship, [], [route]) is not none) == (2 <= count <= 7)
+  }
+}
+
+test "no two levels share a stream of random numbers, with each other or with no level" {
+  firsts = (Level.all.map(level => first_stream(level)) + [first_stream(none)]).sorted()
+  expect every i in 1..firsts.size { firsts[i - 1] + max_attempts <= firsts[i] }
+}

@@ -137,7 +137,15 @@ pub fn key_sheet(made: Puzzle) -> Text {
   )
 }
 
-fn page(recipe: Recipe, title: Str, advice: [Str; 2], map: Html, entries: [Html]) -> Text {
+fn page(recipe: Recipe, name: Str, advice: [Str; 2], map: Html, entries: [Html]) -> Text {
+  var title = "{name}"
+  var options =
+    "seed {recipe.seed} · size {recipe.size} · markers {recipe.markers} · fog {recipe.fog}"
+  if recipe.level is some(level) {
+    title.add(" ({level.name})")
+    options.add(" · level {level.name}")
+  }
+
   width = growth.map_width(recipe.size)
   millimeters = 210.0 * F64(max(width, a4_map_width)) / F64(a4_map_width)
   (across, down) = (millimeters.to_fixed(1), (millimeters * 1.3).to_fixed(1))
@@ -153,7 +161,7 @@ fn page(recipe: Recipe, title: Str, advice: [Str; 2], map: Html, entries: [Html]
     </svg>
     <rect x="30" y="155" width="940" height="940" fill="none" stroke="{ink}" stroke-width="1.5"/>
     <g id="answers">{entries}</g>
-    <text x="500" y="1278" font-size="12" fill="#66717d">seed {recipe.seed} · size {recipe.size} · markers {recipe.markers} · fog {recipe.fog}</text>
+    <text x="500" y="1278" font-size="12" fill="#66717d">{options}</text>
     </svg>
 
     """

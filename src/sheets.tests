@@ -9,12 +9,15 @@ const usual = Recipe { seed: 7, size: 36, markers: 8, fog: 30 }
 
 const poster = Recipe { seed: 5, size: 80, markers: 20, fog: 50 }
 
+const easy = Recipe { seed: 1, size: 20, markers: 4, fog: 15, level: :easy }
+
 const recipes = [
   Recipe { seed: 1, size: 12, markers: 1, fog: 60 },
   Recipe { seed: 2, size: 14, markers: 5, fog: 0 },
   Recipe { seed: 3, size: 18, markers: 8, fog: 45 },
   Recipe { seed: 4, size: 24, markers: 26, fog: 30 },
   usual,
+  easy,
 ]
 
 fn both_sheets(recipe: Recipe) -> (Text, Text) {
@@ -361,4 +364,15 @@ test "a seed and its options go on making the same map, routes and answers" {
   (question, key) = both_sheets(recipe)
   drawn = [question, key].map(sheet => sheet.cut_text("</style>").1 else panic("no style")).join("")
   expect codec.hex(sha256.sha256(drawn)[..8]) == digest
+}
+
+test "every count on the key is in its level's range" {
+  set_time_limit(120s)
+  (recipe, least, most) = each(
+    (easy, 2, 7),
+    (Recipe { ..easy, seed: 2, markers: 3, fog: 0 }, 2, 7),
+    (Recipe { ..easy, size: 12 }, 2, 7),
+  )
+
+  expect reader.answers(both_sheets(recipe).1).all(answer => least <= answer.count <= most)
 }
