@@ -1,0 +1,59 @@
+import math { tau }
+import ./shapes { circle, peanut, valid }
+
+const ship = Point { x: 100, y: 100 }
+
+// The fewest shores that the tiles vouch for, up to 4.
+fn fewest_to(spot: Point, shore: Coast, puffs: [Puff], start: Point = ship) -> Int {
+  tiles = Tiles.of(shore, 2000)
+  [1, 2, 3, 4].count(fewest => tiles.shortcuts(start, puffs, [spot], fewest).is_empty())
+}
+
+test "every tile that has a side is wholly on it, and only those along the coast have none" {
+  shore = valid(peanut(100.0))
+  tiles = Tiles.of(shore, 2000)
+  for tile, ground in tiles.grounds {
+    near = corner(tile, tiles.columns)
+    if ground == :mixed {
+      expect shore.points.any(point => point.is_within(40, near))
+    } else {
+      far = Point { x: near.x + tile_width, y: near.y + tile_width }
+      expect [near, far].all(point => sides.is_land(shore, point) == (ground == :land))
+    }
+  }
+}
+
+test "with no fog, a way crosses one shore to the land and none to the sea" {
+  shore = valid(peanut(100.0))
+  expect fewest_to(Point { x: 1400, y: 1000 }, shore, []) == 1
+  expect fewest_to(Point { x: 1000, y: 900 }, shore, []) == 0
+}
+
+// This is in the bay above the peanut's waist, and two puffs lie across the bay's mouth.
+const in_bay = Point { x: 1000, y: 900 }
+
+fn across_bay(gap: Int) -> List<Puff> {
+  [670 - gap, 1330].map(x => Puff { center: Point { x, y: 600 }, radius: 330 })
+}
+
+test "fog across a bay's mouth forces two crossings, unless it has a gap, however narrow" {
+  shore = valid(peanut(100.0))
+  expect fewest_to(in_bay, shore, across_bay(-40)) == 2
+  expect fewest_to(in_bay, shore, across_bay(each(0..=20))) == 0
+}
+
+test "a way may start anywhere on the frame, or at a ship that fog cuts off from it" {
+  shore = valid(circle(300.0))
+  wall = List.filled_by(24, i => {
+    angle = tau * F64(i) / 24.0
+    Puff {
+      center: Point.nearest(1000.0 + 700.0 * angle.cos(), 1000.0 + 700.0 * angle.sin()),
+      radius: 150,
+    }
+  })
+
+  (inside, middle) = (Point { x: 1000, y: 600 }, Point { x: 1000, y: 1000 })
+  expect fewest_to(middle, shore, wall) == 4
+  expect fewest_to(middle, shore, wall, start: inside) == 1
+  expect fewest_to(Point { x: 1900, y: 1900 }, shore, wall, start: inside) == 0
+}
