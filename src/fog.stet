@@ -9,6 +9,7 @@ import ./chart { Chart, from_ship }
 import ./coast { Coast }
 import ./geometry { Point, Segment, square }
 import ./levels { Level }
+import ./ways
 
 // The share of the coast to hide. Beyond this, the routes and markers often need all that's left.
 pub type FogPercent = Int where 0 <= it <= 60
@@ -19,6 +20,12 @@ const marker_clearance = 110
 
 const clouds_per_bank = 4
 const max_banks = 600
+
+// If this many banks in a row can't settle on a shortcut, it's likely the only way to its marker.
+const max_misses = 40
+
+// A bank that starts this near to a shortcut is sure to cover it.
+const aim_tolerance = 60
 
 // This is more than any path is long, so a search that charges it finds the fewest crossings.
 const crossing_toll = 10_000_000
@@ -45,7 +52,8 @@ pub spec fn hides(puffs: [Puff], percent: Int, shore: Coast) -> Bool {
 pub data Landmarks { width: Int, ship_radius: Int, markers: List<Int>, level: Level? = none }
 
 // Returns fog that hides at least `percent` of the coast, and closes the links that it covers.
-// Returns none if it can't hide that much.
+// Returns none if it can't hide that much. At a level, the first banks go across the shortcuts, but
+// the fog may run out before they do.
 pub fn roll_in(
   shore: Coast,
   edit chart: Chart,
@@ -59,18 +67,22 @@ pub fn roll_in(
   var puffs = List<Puff>(), in_sight = copy shore.points
   max_in_sight = shore.points.size * (100 - percent) / 100
   cloud_radius = F64(landmarks.width) / 40.0 + 40.0
+  var shortcuts = landmarks.shortcuts(shore, chart, puffs), misses = 0
 
   for bank in 0..max_banks {
     invariant in_sight == unhidden(shore.points, puffs)
 
-    // The first banks lie across the straight lines from the ship to the markers.
-    start = if landmarks.markers.get(bank) is some(marker) {
+    // The first banks lie across the shortcuts, or the straight lines from the ship to the markers.
+    start = if rng.choice(shortcuts) is some(shortcut) {
+      try coast_beside(shortcut, in_sight, edit rng)
+    } else if landmarks.markers.get(bank) is some(marker) {
       line = Segment { from: chart.waypoints[0].spot, to: chart.waypoints[marker].spot }
       line.point_at(0.3 + 0.5 * rng.float())
     } else {
       try rng.choice(in_sight)
     }
 
+    puffs_before = puffs.size
     var x = F64(start.x), y = F64(start.y), heading = tau * rng.float()
     for _ in 0..clouds_per_bank {
       proof the_rest_is_hidden(shore.points, puffs)
@@ -86,9 +98,32 @@ pub fn roll_in(
       x += 1.5 * cloud_radius * heading.cos()
       y += 1.5 * cloud_radius * heading.sin()
     }
+
+    if shortcuts.is_empty() { continue }
+    misses = if puffs.size == puffs_before { misses + 1 } else { 0 }
+    if misses == max_misses { shortcuts.clear() }
+    if misses == 0 { shortcuts = landmarks.shortcuts(shore, chart, puffs) }
   }
 
   none
+}
+
+// Returns points all along each of some ways to the markers that are too easy for the level.
+pub fn Landmarks.shortcuts(self, shore: Coast, chart: Chart, puffs: [Puff]) -> List<List<Point>> {
+  level = @level else return []
+  spots = @markers.map(marker => chart.waypoints[marker].spot)
+  ways.shortcuts(shore, @width, chart.waypoints[0].spot, puffs, spots, level.fewest)
+}
+
+// Draws a point of the coast that's beside the shortcut, so that no bank starts in the open sea.
+fn coast_beside(shortcut: [Point], in_sight: [Point], edit rng: random.Rng) -> Point? {
+  for point in rng.sample(shortcut, shortcut.size) {
+    if in_sight.first_where(each => each.is_within(aim_tolerance, point)) is some(found) {
+      return found
+    }
+  }
+
+  rng.choice(in_sight)
 }
 
 fn drop_hidden(edit points: List<Point>, cloud: [Puff]) {

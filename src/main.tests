@@ -310,7 +310,12 @@ test "an unknown level is a wrong option" with scenarios {
 
 test "a level that can't be met is named, and nothing is saved or removed" with scenarios {
   set_time_limit(120s)
-  (level, options, advice) = ("easy", "--size 12 --markers 26", "try fewer")
+  (level, options, advice) = each(
+    ("easy", "--size 12 --markers 26", "try fewer"),
+    ("medium", "--fog 0", "try more --fog"),
+    ("medium", "--size 12 --markers 1 --fog 1", "try more --fog"),
+  )
+
   with_tool(() => {
     [key, question] = paths_at(level, 3).lines() else panic("there are two")
     write_file(question, "an old puzzle")

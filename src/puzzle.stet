@@ -10,6 +10,7 @@ import ./levels { Level }
 import ./markers { MarkerCount }
 import ./routes
 import ./sides { is_inside, leg_to }
+import ./ways
 
 const max_attempts = 8
 const max_fog_rolls = 3
@@ -32,11 +33,17 @@ pub data Recipe {
 
 // These are in the order that they can arise.
 pub table Problem | message: LogLine {
+  no_fog          | "with no fog, any marker can be reached along a channel, so try more --fog"
   no_coast        | "no coast grew with wide enough gaps, so try another --seed"
   crowded         | "the folds have no room for that many markers, so try fewer or a larger --size"
   too_much_fog    | "that much fog would cut a marker off, so try less, fewer markers or a larger --size"
+  too_easy        | "the fog left a shortcut to a marker, so try more --fog, fewer markers or a larger --size"
   tangled         | "the key's routes would overlap, so try fewer markers, less fog or a larger --size"
   miscounted      | "no tidy routes had counts in range, so try fewer markers, less --fog or its usual --size"
+}
+
+fn further(a: Problem, b: Problem) -> Problem {
+  if Int(a) > Int(b) { a } else { b }
 }
 
 // `route` runs from the ship to `spot`, and `crossings` are where it meets the coast.
@@ -166,7 +173,12 @@ fn Puzzle.checked(
   }
 
   if not are_easy_to_follow(answered) { return none }
-  if recipe.level is some(level) and not has_counts_for(level, answered) { return none }
+  if recipe.level is some(level) {
+    (width, spots) = (growth.map_width(recipe.size), answered.map(marker => marker.spot))
+    if not has_counts_for(level, answered) { return none }
+    if not ways.shortcuts(shore, width, ship, puffs, spots, level.fewest).is_empty() { return none }
+  }
+
   Puzzle { recipe, shore, ship, puffs, markers: answered }
 }
 
@@ -248,18 +260,25 @@ spec fn has_deep_markers(made: Puzzle) -> Bool {
 // has, it fails with whatever stopped the one that got furthest.
 pub fn make(recipe: Recipe) -> Puzzle {
   claim if succeeds { follows(result, recipe) and has_deep_markers(result) }
-  claim if fails { attempt.calls.size == 8 }
+  claim if fails { attempt.calls.size == 8 or lacks_fog(recipe) }
+
+  if lacks_fog(recipe) { fail Problem.no_fog }
 
   var furthest = Problem.no_coast
   for number in 1..=max_attempts {
     var rng = random.stream(recipe.seed, first_stream(recipe.level) + number)
     return attempt(recipe, edit rng) catch problem {
-      if Int(problem) > Int(furthest) { furthest = problem }
+      furthest = further(furthest, problem)
       continue
     }
   }
 
   fail furthest
+}
+
+// The island is all one piece and so is the sea, so only fog can force a second crossing.
+fn lacks_fog(recipe: Recipe) -> Bool {
+  recipe.fog == 0 and recipe.level is some(level) and level.fewest >= 2
 }
 
 // Each level has streams of its own, so that one group's island is no help with another's.
@@ -281,7 +300,7 @@ fn attempt(recipe: Recipe, edit rng: random.Rng) -> Puzzle {
   var furthest = Problem.crowded
   for _ in 0..if recipe.level is none { 1 } else { max_placements } {
     return mark_out(recipe, shore, chart, ship, edit rng) catch problem {
-      if Int(problem) > Int(furthest) { furthest = problem }
+      furthest = further(furthest, problem)
       continue
     }
   }
@@ -357,6 +376,12 @@ fn lay_out(
     }
 
     puffs = fog.roll_in(shore, edit chart, landmarks, recipe.fog, edit rng) else continue
+
+    if not landmarks.shortcuts(shore, chart, puffs).is_empty() {
+      furthest = further(furthest, :too_easy)
+      continue
+    }
+
     if routes.untangled(shore, edit chart, numbers, recipe.level?.counts()) is some(planned) {
       return Layout { puffs, planned }
     }

@@ -101,3 +101,9 @@ test "no two levels share a stream of random numbers, with each other or with no
   firsts = (Level.all.map(level => first_stream(level)) + [first_stream(none)]).sorted()
   expect every i in 1..firsts.size { firsts[i - 1] + max_attempts <= firsts[i] }
 }
+
+test "at medium, a marker that the open sea reaches is refused, whatever its route's count" {
+  (shore, planned) = (valid(circle(300.0)), [ship, far_side])
+  expect Puzzle.checked(Recipe { ..plain, level: :easy }, shore, ship, [], [planned]) is not none
+  expect Puzzle.checked(Recipe { ..plain, level: :medium }, shore, ship, [], [planned]) is none
+}

@@ -2,6 +2,7 @@
 import codec
 import colors
 import sha256
+import ./cheat
 import ./reader { Spot }
 import ./viewer
 
@@ -10,6 +11,7 @@ const usual = Recipe { seed: 7, size: 36, markers: 8, fog: 30 }
 const poster = Recipe { seed: 5, size: 80, markers: 20, fog: 50 }
 
 const easy = Recipe { seed: 1, size: 20, markers: 4, fog: 15, level: :easy }
+const medium = Recipe { seed: 1, size: 20, markers: 5, fog: 35, level: :medium }
 
 const recipes = [
   Recipe { seed: 1, size: 12, markers: 1, fog: 60 },
@@ -18,6 +20,7 @@ const recipes = [
   Recipe { seed: 4, size: 24, markers: 26, fog: 30 },
   usual,
   easy,
+  medium,
 ]
 
 fn both_sheets(recipe: Recipe) -> (Text, Text) {
@@ -372,7 +375,24 @@ test "every count on the key is in its level's range" {
     (easy, 2, 7),
     (Recipe { ..easy, seed: 2, markers: 3, fog: 0 }, 2, 7),
     (Recipe { ..easy, size: 12 }, 2, 7),
+    (medium, 2, 11),
   )
 
   expect reader.answers(both_sheets(recipe).1).all(answer => least <= answer.count <= most)
+}
+
+test "no way to a marker crosses fewer shores than its level says" {
+  set_time_limit(120s)
+  (recipe, fewest) = each(
+    (medium, 2),
+    (Recipe { ..medium, seed: 2, markers: 2, fog: 20 }, 2),
+    (Recipe { ..medium, size: 36, markers: 8 }, 2),
+  )
+
+  expect cheat.fewest_shores(both_sheets(recipe).1).all(count => count >= fewest)
+}
+
+test "a lazy reader does find the shortcuts on a sheet with no level" {
+  key = both_sheets(recipes[1]).1
+  expect cheat.fewest_shores(key) == reader.answers(key).map(answer => answer.count % 2)
 }

@@ -17,9 +17,9 @@ const leeway = 2
 type Ground = sea | land | mixed
 
 // The tiles go row by row. Each includes its edges.
-pub type Tiles { columns: Int, grounds: List<Ground> }
+type Tiles { columns: Int, grounds: List<Ground> }
 
-pub fn Tiles.of(shore: Coast, width: Int) -> Tiles {
+fn Tiles.of(shore: Coast, width: Int) -> Tiles {
   columns = width / tile_width + 1
   var is_touched = List.filled(columns * columns, false)
   for i in 0..shore.points.size {
@@ -141,20 +141,24 @@ fn Tiles.reach(self, ship: Point, is_fogged: [Bool], enough: Int) -> Reach {
 
 // Returns points all along a way to each of the spots that may have one with fewer than `fewest`
 // shores.
-pub fn Tiles.shortcuts(
-  self,
+pub fn shortcuts(
+  shore: Coast,
+  width: Int,
   ship: Point,
   puffs: [Puff],
   spots: [Point],
   fewest: Int,
 ) -> List<List<Point>> {
-  reach = @reach(ship, fogged_tiles(puffs, @columns), fewest)
+  if fewest == 0 { return [] }
+
+  tiles = Tiles.of(shore, width)
+  reach = tiles.reach(ship, fogged_tiles(puffs, tiles.columns), fewest)
   spots.filter_map(spot => {
-    var tile = tile_at(spot, @columns), way: List<Point> = [spot]
+    var tile = tile_at(spot, tiles.columns), way: List<Point> = [spot]
     if reach.counts[tile] >= fewest { return none }
     while reach.came_from[tile] != tile {
       tile = reach.came_from[tile]
-      way.push(corner(tile, @columns))
+      way.push(corner(tile, tiles.columns))
     }
 
     way

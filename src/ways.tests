@@ -5,8 +5,7 @@ const ship = Point { x: 100, y: 100 }
 
 // The fewest shores that the tiles vouch for, up to 4.
 fn fewest_to(spot: Point, shore: Coast, puffs: [Puff], start: Point = ship) -> Int {
-  tiles = Tiles.of(shore, 2000)
-  [1, 2, 3, 4].count(fewest => tiles.shortcuts(start, puffs, [spot], fewest).is_empty())
+  [1, 2, 3, 4].count(fewest => shortcuts(shore, 2000, start, puffs, [spot], fewest).is_empty())
 }
 
 test "every tile that has a side is wholly on it, and only those along the coast have none" {
