@@ -21,6 +21,10 @@ const bend_cost = 40
 const crossing_cost = 15
 const last_resort_cost = 600
 
+// Where counts are limited, a crossing costs this much more. A route that spent them freely would
+// leave none for the routes that branch from it.
+const thrift = 300
+
 // `room` is the distance to the nearest shore, up to `ample_room`.
 pub data Waypoint { spot: Point, room: Int }
 
@@ -232,7 +236,7 @@ pub fn Chart.counted_path(
   // allow(slow-guard): it looks at each start once, as the search itself does
   search.start(starts.map(start => graph.Step {
     to: start.waypoint * layers + start.count,
-    cost: start.cost,
+    cost: u32(start.cost + start.count * thrift),
   }))
 
   var is_barred = List.filled(@waypoints.size, false)
@@ -256,7 +260,11 @@ pub fn Chart.counted_path(
       next_count = count + link.crossings
       if not link.is_open or is_barred[to] or edge == last_edge { continue }
       if next_count < count_to_beat[to] {
-        _ = search.relax(graph.Step { to: to * layers + next_count, cost: link.cost, edge })
+        _ = search.relax(graph.Step {
+          to: to * layers + next_count,
+          cost: u32(link.cost + link.crossings * thrift),
+          edge,
+        })
       }
     }
   }

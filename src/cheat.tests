@@ -1,5 +1,6 @@
 // A reader who looks for the lazy way to each marker, with only the key's SVG text. This calls none
 // of the program's code, and works in floats.
+import math { tau }
 import ./reader { Disc, Spot }
 import ./viewer
 
@@ -96,4 +97,39 @@ pub fn fewest_shores(key: Str) -> List<Int> {
     (row, i) = run_at(rows, marker.center)
     fewest[row][i] else panic("there's no way to a marker")
   })
+}
+
+// Returns true if a straight line from the spot reaches the frame, or the circle around the ship,
+// with no fog on the way. It tries a line between each two angles at which the view can change.
+pub fn has_clear_line(puzzle: Str, spot: Spot) -> Bool {
+  picture = viewer.map_of(puzzle)
+  (puffs, width) = (reader.discs(puzzle, "fog"), picture.width)
+  ship = Disc { center: reader.ship(puzzle), radius: picture.ship_reach(), fill: "" }
+
+  var angles = List.filled_by(3600, i => tau * F64(i) / 3600.0)
+  for disc in puffs + [ship] {
+    bearing = (disc.center.y - spot.y).atan2(disc.center.x - spot.x)
+    spread = (disc.radius / disc.center.distance(spot)).asin()
+    angles.extend([bearing - spread, bearing + spread].map(angle => (angle + tau) % tau))
+  }
+
+  angles.sort_by(angle => angle)
+  for i, angle in angles {
+    between = (angle + (angles.get(i + 1) else tau)) / 2.0
+    (dx, dy) = (between.cos(), between.sin())
+    to_frame =
+      min(max(-spot.x / dx, (width - spot.x) / dx), max(-spot.y / dy, (width - spot.y) / dy))
+    length = min(to_frame, distance_to(ship, spot, dx, dy))
+    if puffs.all(puff => distance_to(puff, spot, dx, dy) >= length) { return true }
+  }
+
+  false
+}
+
+// How far a line in this direction goes before it enters the disc.
+fn distance_to(disc: Disc, from: Spot, dx: F64, dy: F64) -> F64 {
+  (x, y) = (disc.center.x - from.x, disc.center.y - from.y)
+  (along, across) = (x * dx + y * dy, x * dy - y * dx)
+  if along < 0.0 or across.abs() >= disc.radius { return F64.infinity() }
+  along - (disc.radius * disc.radius - across * across).sqrt()
 }

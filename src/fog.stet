@@ -9,7 +9,7 @@ import ./chart { Chart, from_ship }
 import ./coast { Coast }
 import ./geometry { Point, Segment, square }
 import ./levels { Level }
-import ./ways
+import ./shortcuts { Shortcuts }
 
 // The share of the coast to hide. Beyond this, the routes and markers often need all that's left.
 pub type FogPercent = Int where 0 <= it <= 60
@@ -21,11 +21,8 @@ const marker_clearance = 110
 const clouds_per_bank = 4
 const max_banks = 600
 
-// If this many banks in a row can't settle on a shortcut, it's likely the only way to its marker.
-const max_misses = 40
-
-// A bank that starts this near to a shortcut is sure to cover it.
-const aim_tolerance = 60
+// A bank across a shortcut is short, or it would close the harder ways too.
+const clouds_per_aimed_bank = 2
 
 // This is more than any path is long, so a search that charges it finds the fewest crossings.
 const crossing_toll = 10_000_000
@@ -66,15 +63,16 @@ pub fn roll_in(
   var paths = try paths_to(chart, landmarks.markers, landmarks.level)
   var puffs = List<Puff>(), in_sight = copy shore.points
   max_in_sight = shore.points.size * (100 - percent) / 100
-  cloud_radius = F64(landmarks.width) / 40.0 + 40.0
-  var shortcuts = landmarks.shortcuts(shore, chart, puffs), misses = 0
+  full_radius = F64(landmarks.width) / 40.0 + 40.0
+  var shortcuts = landmarks.shortcuts(shore, chart, puffs)
 
   for bank in 0..max_banks {
     invariant in_sight == unhidden(shore.points, puffs)
 
     // The first banks lie across the shortcuts, or the straight lines from the ship to the markers.
-    start = if rng.choice(shortcuts) is some(shortcut) {
-      try coast_beside(shortcut, in_sight, edit rng)
+    aim = shortcuts.aim(in_sight, full_radius, edit rng)
+    start = if aim is some(aimed) {
+      aimed.start
     } else if landmarks.markers.get(bank) is some(marker) {
       line = Segment { from: chart.waypoints[0].spot, to: chart.waypoints[marker].spot }
       line.point_at(0.3 + 0.5 * rng.float())
@@ -82,9 +80,9 @@ pub fn roll_in(
       try rng.choice(in_sight)
     }
 
-    puffs_before = puffs.size
+    (cloud_radius, puffs_before) = (aim?.cloud_radius else full_radius, puffs.size)
     var x = F64(start.x), y = F64(start.y), heading = tau * rng.float()
-    for _ in 0..clouds_per_bank {
+    for _ in 0..if aim is none { clouds_per_bank } else { clouds_per_aimed_bank } {
       proof the_rest_is_hidden(shore.points, puffs)
       if in_sight.size <= max_in_sight { return puffs }
 
@@ -99,31 +97,15 @@ pub fn roll_in(
       y += 1.5 * cloud_radius * heading.sin()
     }
 
-    if shortcuts.is_empty() { continue }
-    misses = if puffs.size == puffs_before { misses + 1 } else { 0 }
-    if misses == max_misses { shortcuts.clear() }
-    if misses == 0 { shortcuts = landmarks.shortcuts(shore, chart, puffs) }
+    if aim is not none and puffs.size > puffs_before { shortcuts.update(shore, puffs) }
   }
 
   none
 }
 
-// Returns points all along each of some ways to the markers that are too easy for the level.
-pub fn Landmarks.shortcuts(self, shore: Coast, chart: Chart, puffs: [Puff]) -> List<List<Point>> {
-  level = @level else return []
+pub fn Landmarks.shortcuts(self, shore: Coast, chart: Chart, puffs: [Puff]) -> Shortcuts {
   spots = @markers.map(marker => chart.waypoints[marker].spot)
-  ways.shortcuts(shore, @width, chart.waypoints[0].spot, puffs, spots, level.fewest)
-}
-
-// Draws a point of the coast that's beside the shortcut, so that no bank starts in the open sea.
-fn coast_beside(shortcut: [Point], in_sight: [Point], edit rng: random.Rng) -> Point? {
-  for point in rng.sample(shortcut, shortcut.size) {
-    if in_sight.first_where(each => each.is_within(aim_tolerance, point)) is some(found) {
-      return found
-    }
-  }
-
-  rng.choice(in_sight)
+  Shortcuts.new(@level, shore, @width, chart.waypoints[0].spot, @ship_radius, spots, puffs)
 }
 
 fn drop_hidden(edit points: List<Point>, cloud: [Puff]) {

@@ -264,6 +264,7 @@ test "a level's options override its defaults, and both sheets print them and th
   (level, seed, options, printed) = each(
     ("easy", 2, "--markers 3 --fog 0", "size 20 · markers 3 · fog 0"),
     ("easy", 2, "--size 14", "size 14 · markers 4 · fog 15"),
+    ("hard", 4, "--size 40 --markers 3 --fog 55", "size 40 · markers 3 · fog 55"),
   )
 
   with_tool(() => {
@@ -313,6 +314,7 @@ test "a level that can't be met is named, and nothing is saved or removed" with 
   (level, options, advice) = each(
     ("easy", "--size 12 --markers 26", "try fewer"),
     ("medium", "--fog 0", "try more --fog"),
+    ("hard", "--fog 0", "try more --fog"),
     ("medium", "--size 12 --markers 1 --fog 1", "try more --fog"),
   )
 
@@ -324,5 +326,40 @@ test "a level that can't be met is named, and nothing is saved or removed" with 
     expect result.exit_code == 1 and result.stdout == ""
     expect result.stderr.contains("level {level}") and result.stderr.contains(advice)
     expect read_file(key) is none and saved(question) == "an old puzzle"
+  })
+}
+
+test "one folder holds a seed's sheets at every level, each made with the level's defaults"
+    with scenarios {
+  set_time_limit(120s)
+  defaults = [
+    ("easy", "size 20 · markers 4 · fog 15"),
+    ("medium", "size 36 · markers 8 · fog 35"),
+    ("hard", "size 36 · markers 6 · fog 50"),
+  ]
+
+  with_tool(() => {
+    for (level, _) in defaults {
+      expect run_command("club --seed 1 --level {level}")
+        == CommandResult { stdout: paths_at(level, 1) }
+    }
+
+    for (level, options) in defaults {
+      for path in paths_at(level, 1).lines() {
+        expect footer(path) == "1 · {options} · level {level}"
+      }
+    }
+  })
+}
+
+test "a seed grows a different island at each level, and with none" with scenarios {
+  set_time_limit(120s)
+  with_tool(() => {
+    islands = ["", "--level easy", "--level medium", "--level hard"].map(level => {
+      key = run_command("club --seed 1 --size 20 --markers 1 --fog 50 {level}").stdout.lines()[0]
+      reader.lines(saved(key), "coast")[0]
+    })
+
+    for i, island in islands { expect not islands[..i].has(island) }
   })
 }

@@ -49,7 +49,8 @@ pub data Placement { tossed: List<Int>, opposite: List<Int> }
 
 // Returns none if there isn't room for that many markers. A crowded island has more room on one
 // side than on the other, so a toss that only fits one way round would favor that side. With
-// `by_letter`, the first coin is A's and so on, so that no letter leans to one side either.
+// `by_letter`, the first coin is A's and so on, so that no letter leans to one side either. With a
+// `reach`, the markers are no further than that from the map's middle.
 pub fn place(
   shore: Coast,
   chart: Chart,
@@ -57,13 +58,15 @@ pub fn place(
   count: MarkerCount,
   edit rng: random.Rng,
   by_letter: Bool = false,
+  reach: Distance? = none,
 ) -> Placement? {
   claim if result is some(placement) {
     placement.tossed.size == count and are_deep(placement.tossed, chart, shore, width)
   }
 
   wanted = max(count * candidates_per_marker, min_candidates)
-  var candidates = by_side(shore, chart, deep_waypoints(shore, chart, width, wanted, edit rng))
+  var candidates =
+    by_side(shore, chart, deep_waypoints(shore, chart, width, wanted, reach, edit rng))
   if by_letter {
     candidates.band_ends = band_ends(chart, candidates.ashore + candidates.at_sea, count)
   }
@@ -144,6 +147,7 @@ fn deep_waypoints(
   chart: Chart,
   width: Int,
   count: Int,
+  reach: Distance?,
   edit rng: random.Rng,
 ) -> List<Int> {
   claim are_deep(result, chart, shore, width)
@@ -151,9 +155,11 @@ fn deep_waypoints(
   var numbers = List.filled_by(chart.waypoints.size, number => number)
   rng.shuffle(edit numbers)
 
+  middle = Point { x: width / 2, y: width / 2 }
   var deep = List<Int>()
   for number in numbers {
     waypoint = chart.waypoints[number]
+    if reach is some(distance) and not waypoint.spot.is_within(distance, middle) { continue }
 
     // `room` is measured to the coast's points, and a step between two can be a little nearer.
     if waypoint.room > marker_room and is_deep(shore, width, waypoint.spot) { deep.push(number) }

@@ -72,3 +72,13 @@ test "tossed by letter, the opposite placement has each letter on the other side
 
   expect patterns.size == 8
 }
+
+test "with a reach, the markers are near the map's middle" {
+  var rng = random.new(1)
+  shore = growth.grow(20, edit rng) else panic("no coast")
+  chart = Chart.new(shore, 2440, ship)
+  placement = place(shore, chart, 2440, 3, edit rng, reach: 400) else panic("no room")
+  for number in placement.tossed + placement.opposite {
+    expect chart.waypoints[number].spot.is_within(400, Point { x: 1220, y: 1220 })
+  }
+}

@@ -4,11 +4,12 @@ import random
 import ./chart { Chart }
 import ./coast { Coast }
 import ./fog { FogPercent, Puff }
-import ./geometry { Point, Segment, scaled_squared_distance, square }
+import ./geometry { Distance, Point, Segment, scaled_squared_distance, square }
 import ./growth { MapSize }
 import ./levels { Level }
 import ./markers { MarkerCount }
 import ./routes
+import ./ruler
 import ./sides { is_inside, leg_to }
 import ./ways
 
@@ -143,6 +144,22 @@ fn has_counts_for(level: Level, all: [Marker]) -> Bool {
   all.all(marker => level.counts().has(marker.crossings.size))
 }
 
+fn meets(
+  level: Level,
+  size: MapSize,
+  shore: Coast,
+  ship: Point,
+  puffs: [Puff],
+  all: [Marker],
+) -> Bool {
+  (width, spots) = (growth.map_width(size), all.map(marker => marker.spot))
+  goals = ruler.goals(width, ship, ship_radius(size))
+  has_counts_for(level, all)
+    and ways.shortcuts(shore, width, ship, puffs, spots, level.fewest).is_empty()
+    and (not level.bars_ruler
+      or spots.all(spot => ruler.clear_lines(spot, goals, puffs).is_empty()))
+}
+
 // Returns none unless everything is in the frame, the ship is at sea and in plain sight, every
 // route is one that a reader could count along, and the level is met.
 fn Puzzle.checked(
@@ -173,10 +190,8 @@ fn Puzzle.checked(
   }
 
   if not are_easy_to_follow(answered) { return none }
-  if recipe.level is some(level) {
-    (width, spots) = (growth.map_width(recipe.size), answered.map(marker => marker.spot))
-    if not has_counts_for(level, answered) { return none }
-    if not ways.shortcuts(shore, width, ship, puffs, spots, level.fewest).is_empty() { return none }
+  if recipe.level is some(level) and not meets(level, recipe.size, shore, ship, puffs, answered) {
+    return none
   }
 
   Puzzle { recipe, shore, ship, puffs, markers: answered }
@@ -298,8 +313,8 @@ fn attempt(recipe: Recipe, edit rng: random.Rng) -> Puzzle {
   chart = Chart.new(shore, width, ship)
 
   var furthest = Problem.crowded
-  for _ in 0..if recipe.level is none { 1 } else { max_placements } {
-    return mark_out(recipe, shore, chart, ship, edit rng) catch problem {
+  for round in 0..if recipe.level is none { 1 } else { max_placements } {
+    return mark_out(recipe, shore, chart, ship, reach_in(round, width), edit rng) catch problem {
       furthest = further(furthest, problem)
       continue
     }
@@ -308,12 +323,19 @@ fn attempt(recipe: Recipe, edit rng: random.Rng) -> Puzzle {
   fail furthest
 }
 
+// It takes less fog to hide markers that are close together. So they may be anywhere at first, and
+// then have to be nearer to the map's middle in each round.
+fn reach_in(round: Int, width: Int) -> Distance? {
+  if round == 0 { none } else { width * (max_placements - round + 1) / 28 }
+}
+
 // Adds the markers, the fog and the routes to an island.
 fn mark_out(
   recipe: Recipe,
   shore: Coast,
   chart: Chart,
   ship: Point,
+  reach: Distance?,
   edit rng: random.Rng,
 ) -> Puzzle {
   claim if succeeds { follows(result, recipe) and has_deep_markers(result) }
@@ -327,7 +349,7 @@ fn mark_out(
 
   width = growth.map_width(recipe.size)
   by_letter = recipe.level is not none
-  placement = markers.place(shore, chart, width, recipe.markers, edit rng, by_letter)
+  placement = markers.place(shore, chart, width, recipe.markers, edit rng, by_letter, reach)
     else fail Problem.crowded
 
   layout = lay_out(placement.tossed, recipe, shore, chart, edit rng)
@@ -377,7 +399,7 @@ fn lay_out(
 
     puffs = fog.roll_in(shore, edit chart, landmarks, recipe.fog, edit rng) else continue
 
-    if not landmarks.shortcuts(shore, chart, puffs).is_empty() {
+    if not landmarks.shortcuts(shore, chart, puffs).are_blocked() {
       furthest = further(furthest, :too_easy)
       continue
     }

@@ -107,3 +107,21 @@ test "at medium, a marker that the open sea reaches is refused, whatever its rou
   expect Puzzle.checked(Recipe { ..plain, level: :easy }, shore, ship, [], [planned]) is not none
   expect Puzzle.checked(Recipe { ..plain, level: :medium }, shore, ship, [], [planned]) is none
 }
+
+test "at hard, a marker that a ruler reaches is refused, though no way to it is too short" {
+  set_time_limit(120s)
+  made = make(Recipe { seed: 1, size: 22, markers: 1, fog: 50, level: :hard })
+  (marker, width) = (made.markers[0], growth.map_width(22))
+
+  // The fog is lifted a puff at a time, wherever that doesn't open a way.
+  var puffs = copy made.puffs
+  for puff in made.puffs {
+    fewer = puffs.filter(other => other != puff)
+    if ways.shortcuts(made.shore, width, made.ship, fewer, [marker.spot], 4).is_empty() {
+      puffs = fewer
+    }
+  }
+
+  expect Puzzle.checked(made.recipe, made.shore, made.ship, made.puffs, [marker.route]) is not none
+  expect Puzzle.checked(made.recipe, made.shore, made.ship, puffs, [marker.route]) is none
+}

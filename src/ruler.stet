@@ -4,8 +4,8 @@ import ./geometry { Distance, Point, Segment }
 
 // Lines are tried to points this far apart, and each has to go `bite` deep into a puff. That's more
 // than half the stride, so the lines between them run into the fog as well.
-const stride = 32
-const bite = 20
+const stride = 16
+const bite = 10
 
 // A square that a line may end on: the map's frame, or the one around the ship's picture.
 pub data Square { left: Int, top: Int, width: Int }

@@ -12,6 +12,7 @@ const poster = Recipe { seed: 5, size: 80, markers: 20, fog: 50 }
 
 const easy = Recipe { seed: 1, size: 20, markers: 4, fog: 15, level: :easy }
 const medium = Recipe { seed: 1, size: 20, markers: 5, fog: 35, level: :medium }
+const hard = Recipe { seed: 1, size: 22, markers: 3, fog: 50, level: :hard }
 
 const recipes = [
   Recipe { seed: 1, size: 12, markers: 1, fog: 60 },
@@ -21,6 +22,7 @@ const recipes = [
   usual,
   easy,
   medium,
+  hard,
 ]
 
 fn both_sheets(recipe: Recipe) -> (Text, Text) {
@@ -376,6 +378,7 @@ test "every count on the key is in its level's range" {
     (Recipe { ..easy, seed: 2, markers: 3, fog: 0 }, 2, 7),
     (Recipe { ..easy, size: 12 }, 2, 7),
     (medium, 2, 11),
+    (hard, 4, 15),
   )
 
   expect reader.answers(both_sheets(recipe).1).all(answer => least <= answer.count <= most)
@@ -387,6 +390,8 @@ test "no way to a marker crosses fewer shores than its level says" {
     (medium, 2),
     (Recipe { ..medium, seed: 2, markers: 2, fog: 20 }, 2),
     (Recipe { ..medium, size: 36, markers: 8 }, 2),
+    (hard, 4),
+    (Recipe { ..hard, size: 36, markers: 6 }, 4),
   )
 
   expect cheat.fewest_shores(both_sheets(recipe).1).all(count => count >= fewest)
@@ -395,4 +400,21 @@ test "no way to a marker crosses fewer shores than its level says" {
 test "a lazy reader does find the shortcuts on a sheet with no level" {
   key = both_sheets(recipes[1]).1
   expect cheat.fewest_shores(key) == reader.answers(key).map(answer => answer.count % 2)
+}
+
+test "at hard no straight line from a marker is clear of the fog, though at easy they are" {
+  set_time_limit(120s)
+  recipe = each(easy, hard, Recipe { ..hard, seed: 2, size: 36, markers: 6 })
+  question = both_sheets(recipe).0
+  for pin in reader.discs(question, "markers") {
+    expect cheat.has_clear_line(question, pin.center) == (recipe == easy)
+  }
+}
+
+test "at a level, the fog lies over the coast and leaves most of the open sea clear" {
+  set_time_limit(120s)
+  key = both_sheets(Recipe { ..hard, seed: 3, size: 36, markers: 6 }).1
+  (shore, puffs) = (closed_coast(key), reader.discs(key, "fog"))
+  offshore = puffs.count(puff => not reader.is_near(puff.center, shore, puff.radius))
+  expect 5 * offshore < puffs.size
 }
