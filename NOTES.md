@@ -47,6 +47,7 @@ The first ten hold at every level too.
 - A level that can't be met is refused, and never swapped for an easier sheet.
 - At a level's defaults, every seed from 0 to 199 makes a puzzle within five seconds.
 - At every level the fog comes in ragged banks over the coast, and not as a fence in the open sea.
+- At a level, a cloud is left out if it would leave a slit with an undrawn step of the coast across it.
 - A seed grows a different island at each level, and without one.
 - Both sheets print the seed and the options. A level is beside the title, and ends the options.
 - A run only looks at and touches its own two names, so one seed can have sheets at every level.

@@ -87,6 +87,7 @@ pub fn roll_in(
       if in_sight.size <= max_in_sight { return puffs }
 
       cloud = cloud_at(x, y, cloud_radius * (0.75 + 0.4 * rng.float()), landmarks.width, edit rng)
+      if landmarks.level is not none and leaves_slit(cloud, puffs, shore) { break }
       if not settle(cloud, edit chart, landmarks, edit paths) { break }
       proof clouds_add_up(shore.points, puffs, cloud)
       drop_hidden(edit in_sight, cloud)
@@ -106,6 +107,29 @@ pub fn roll_in(
 pub fn Landmarks.shortcuts(self, shore: Coast, chart: Chart, puffs: [Puff]) -> Shortcuts {
   spots = @markers.map(marker => chart.waypoints[marker].spot)
   Shortcuts.new(@level, shore, @width, chart.waypoints[0].spot, @ship_radius, spots, puffs)
+}
+
+// The puzzle leaves out a step that has both ends under the fog. Returns true if the cloud would
+// put such a step across a gap between two puffs, where a way could cross it without counting it.
+fn leaves_slit(cloud: [Puff], puffs: [Puff], shore: Coast) -> Bool {
+  nearby =
+    puffs.filter(puff => cloud.any(other => puff.comes_within(coast.max_step, other))) + cloud
+  any i in 0..shore.points.size {
+    step = shore.step(i)
+    cloud.any(puff => puff.covers(step.from) or puff.covers(step.to)) and spans_slit(step, nearby)
+  }
+}
+
+fn spans_slit(step: Segment, puffs: [Puff]) -> Bool {
+  first = puffs.filter(puff => puff.covers(step.from))
+  second = puffs.filter(puff => puff.covers(step.to))
+  not first.is_empty()
+    and not second.is_empty()
+    and not first.any(a => second.any(b => a.comes_within(0, b)))
+}
+
+fn Puff.comes_within(self, gap: Int, other: Puff) -> Bool {
+  @center.is_within(@radius + gap + other.radius, other.center)
 }
 
 fn drop_hidden(edit points: List<Point>, cloud: [Puff]) {

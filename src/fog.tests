@@ -47,3 +47,13 @@ test "the cloud that would finish a wall is left out" {
   )
   expect paths.all(path => chart.is_open(path))
 }
+
+test "a cloud leaves a slit if a step runs from under it to under a puff that it doesn't overlap" {
+  shore = valid(circle(300.0))
+  (gap, is_slit) = each((-5, false), (4, true), (30, false))
+
+  // The shore runs straight down from its first point, and the next is 12 below it.
+  above = Puff { center: Point { x: 1300, y: 954 }, radius: 50 }
+  below = Puff { center: Point { x: 1300, y: 1054 + gap }, radius: 50 }
+  expect leaves_slit([below], [above], shore) == is_slit
+}

@@ -418,3 +418,17 @@ test "at a level, the fog lies over the coast and leaves most of the open sea cl
   offshore = puffs.count(puff => not reader.is_near(puff.center, shore, puff.radius))
   expect 5 * offshore < puffs.size
 }
+
+// A reader who slipped through such a slit would cross a shore without seeing it.
+test "at a level, no step that the puzzle leaves out lies across a slit in the fog" {
+  set_time_limit(120s)
+  key = both_sheets(each(easy, medium, hard, Recipe { ..hard, size: 36, markers: 6 })).1
+  (shore, puffs) = (closed_coast(key), reader.discs(key, "fog"))
+  covers = shore.map(spot => puffs.filter(puff => spot.distance(puff.center) < puff.radius))
+  for i in 1..shore.size {
+    if covers[i - 1].is_empty() or covers[i].is_empty() { continue }
+    expect covers[i - 1].any(
+      a => covers[i].any(b => a.center.distance(b.center) < a.radius + b.radius)
+    )
+  }
+}
