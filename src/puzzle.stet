@@ -65,7 +65,11 @@ pub type Puzzle {
   claim every marker in @markers { can_be_decided(marker, @shore, @ship, @puffs) }
   claim every marker in @markers { is_answered(marker, @shore, @ship) }
   claim are_easy_to_follow(@markers)
-  claim if @recipe.level is some(level) { has_counts_for(level, @markers) }
+  claim if @recipe.level is some(level) {
+    every marker in @markers {
+      is_at_level(marker, level, @recipe.size, @shore, @ship, @puffs)
+    }
+  }
 
 // The marker is clearly off the shoreline, and a route leads to it from the ship without going near
 // the fog or grazing the coast.
@@ -140,8 +144,16 @@ fn leaves_dots_clear(marker: Marker, dots: [Point]) -> Bool {
   }
 }
 
-fn has_counts_for(level: Level, all: [Marker]) -> Bool {
-  all.all(marker => level.counts().has(marker.crossings.size))
+spec fn is_at_level(
+  marker: Marker,
+  level: Level,
+  size: MapSize,
+  shore: Coast,
+  ship: Point,
+  puffs: [Puff],
+) -> Bool {
+  level.least <= marker.crossings.size <= level.most
+    and ways.has_no_shortcut(marker.spot, level.fewest, shore, growth.map_width(size), ship, puffs)
 }
 
 fn meets(
@@ -152,10 +164,14 @@ fn meets(
   puffs: [Puff],
   all: [Marker],
 ) -> Bool {
+  claim if result {
+    every marker in all { is_at_level(marker, level, size, shore, ship, puffs) }
+  }
+
   (width, spots) = (growth.map_width(size), all.map(marker => marker.spot))
   goals = ruler.goals(width, ship, ship_radius(size))
-  has_counts_for(level, all)
-    and ways.shortcuts(shore, width, ship, puffs, spots, level.fewest).is_empty()
+  all.all(marker => level.counts().has(marker.crossings.size))
+    and ways.are_guarded(spots, level.fewest, shore, width, ship, puffs)
     and (not level.bars_ruler
       or spots.all(spot => ruler.clear_lines(spot, goals, puffs).is_empty()))
 }
@@ -248,6 +264,27 @@ pub proof fn no_fog_touches_the_ship(made: Puzzle, puff: Puff) {
   require made.puffs.has(puff)
   claim square(made.ship.x - puff.center.x) + square(made.ship.y - puff.center.y)
     >= square(ship_radius(made.recipe.size) + puff.radius + 55)
+}
+
+// The numbers here and below are written apart from the table, so that one slip can't change both.
+pub proof fn counts_are_in_range(made: Puzzle, marker: Marker) {
+  require made.markers.has(marker)
+
+  spec count = sides.route_count(made.shore, marker.route, marker.route.size - 1)
+  claim marker.crossings.size == count
+  claim if made.recipe.level == :easy { 2 <= count <= 7 }
+  claim if made.recipe.level == :medium { 2 <= count <= 11 }
+  claim if made.recipe.level == :hard { 4 <= count <= 15 }
+}
+
+// However a reader goes from the ship or the frame to a marker, they cross the level's shores.
+pub proof fn no_way_is_too_easy(made: Puzzle, marker: Marker, way: List<Point>) {
+  require made.markers.has(marker), way.last() == marker.spot
+  require ways.is_way(way, growth.map_width(made.recipe.size), made.ship, made.puffs)
+
+  spec crossed = ways.changes_of_side(made.shore, way, way.size - 1)
+  claim if made.recipe.level == :medium { crossed >= 2 }
+  claim if made.recipe.level == :hard { crossed >= 4 }
 }
 
 // A reader who trusts the key's count never gets a different answer from the one that it prints.

@@ -74,6 +74,15 @@ pub fn crossed_steps(coast: Coast, leg: Segment) -> List<Segment>? {
   crossed
 }
 
+// A leg that's nowhere near any step of the coast has both ends on the same side.
+pub proof fn stays_on_its_side(coast: Coast, leg: Segment) {
+  require every i in 0..coast.points.size { leg.has_box_apart_from(coast.step(i)) }
+  claim is_inside(coast, leg.from) == is_inside(coast, leg.to)
+
+  crosses_nothing(coast, leg, coast.points.size)
+  counts_balance(coast, leg, coast.points.size)
+}
+
 // The leg of a route that ends at its corner `i`.
 pub fn leg_to(route: [Point], i: Int) -> Segment { Segment { from: route[i - 1], to: route[i] } }
 

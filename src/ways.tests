@@ -5,14 +5,19 @@ const ship = Point { x: 100, y: 100 }
 
 // The fewest shores that the tiles vouch for, up to 4.
 fn fewest_to(spot: Point, shore: Coast, puffs: [Puff], start: Point = ship) -> Int {
-  [1, 2, 3, 4].count(fewest => shortcuts(shore, 2000, start, puffs, [spot], fewest).is_empty())
+  [1, 2, 3, 4].count(fewest => {
+    is_guarded = are_guarded([spot], fewest, shore, 2000, start, puffs)
+    expect is_guarded == shortcuts(shore, 2000, start, puffs, [spot], fewest).is_empty()
+    is_guarded
+  })
 }
 
 test "every tile that has a side is wholly on it, and only those along the coast have none" {
   shore = valid(peanut(100.0))
-  tiles = Tiles.of(shore, 2000)
-  for tile, ground in tiles.grounds {
-    near = corner(tile, tiles.columns)
+  grounds = grounds_of(shore, 126)
+  for i in 0..126 * 126 {
+    (row, column) = (i / 126, i % 126)
+    (ground, near) = (grounds[row][column], Tile { row, column }.corner())
     if ground == :mixed {
       expect shore.points.any(point => point.is_within(40, near))
     } else {

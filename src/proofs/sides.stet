@@ -26,6 +26,30 @@ proof fn counts_balance(coast: Coast, leg: Segment, steps: Int) {
   step_balances(leg, coast.step(steps - 1))
 }
 
+proof fn crosses_nothing(coast: Coast, leg: Segment, steps: Int) {
+  require 0 <= steps <= coast.points.size
+  require every i in 0..steps { leg.has_box_apart_from(coast.step(i)) }
+  claim shores_crossed(coast, leg, steps) == 0
+  decreases steps
+
+  if steps > 0 {
+    crosses_nothing(coast, leg, steps - 1)
+
+    spec step = coast.step(steps - 1)
+    if leg.crosses(step) {
+      spec whole = (step.side_of(leg.from) - step.side_of(leg.to)).abs()
+      geometry.crossing_segments_share_a_point(leg, step)
+      geometry.missing_segments_share_no_point(
+        leg,
+        step,
+        step.side_of(leg.from).abs(),
+        leg.side_of(step.from).abs(),
+        whole,
+      )
+    }
+  }
+}
+
 proof fn step_balances(leg: Segment, step: Segment) {
   require leg.crosses(step) or leg.misses(step)
   claim (leg.crosses(step) != (is_east_of(step, leg.from) != is_east_of(step, leg.to)))
