@@ -154,6 +154,11 @@ spec fn is_at_level(
 ) -> Bool {
   level.least <= marker.crossings.size <= level.most
     and ways.has_no_shortcut(marker.spot, level.fewest, shore, growth.map_width(size), ship, puffs)
+    and if level.bars_ruler {
+      every goal in ruler.goals(growth.map_width(size), ship, ship_radius(size)) {
+        ruler.is_screened(marker.spot, goal, puffs)
+      }
+    }
 }
 
 fn meets(
@@ -285,6 +290,41 @@ pub proof fn no_way_is_too_easy(made: Puzzle, marker: Marker, way: List<Point>) 
   spec crossed = ways.changes_of_side(made.shore, way, way.size - 1)
   claim if made.recipe.level == :medium { crossed >= 2 }
   claim if made.recipe.level == :hard { crossed >= 4 }
+}
+
+// The point (x / scale, y / scale) is on the edge of a square.
+spec fn is_on_square(x: Int, y: Int, scale: Int, left: Int, top: Int, width: Int) -> Bool {
+  left * scale <= x <= (left + width) * scale
+    and top * scale <= y <= (top + width) * scale
+    and (x == left * scale
+      or x == (left + width) * scale
+      or y == top * scale
+      or y == (top + width) * scale)
+}
+
+// At hard, the line from a marker to any point of the frame runs into the fog. So does the line to
+// any point of the square around the ship's picture.
+pub proof fn no_ruler_gets_through(made: Puzzle, marker: Marker, x: Int, y: Int, scale: Int) {
+  spec width = growth.map_width(made.recipe.size)
+  spec radius = ship_radius(made.recipe.size)
+
+  require made.recipe.level == :hard, made.markers.has(marker), scale > 0
+  require is_on_square(x, y, scale, 0, 0, width)
+    or is_on_square(x, y, scale, made.ship.x - radius, made.ship.y - radius, 2 * radius)
+
+  claim any puff in made.puffs { ruler.runs_into(marker.spot, x, y, scale, puff) }
+
+  spec goals = ruler.goals(width, made.ship, radius)
+  prove any goal in goals { ruler.is_on(goal, x, y, scale) }
+  prove every goal in goals {
+    if ruler.is_on(goal, x, y, scale) {
+      any puff in made.puffs { ruler.runs_into(marker.spot, x, y, scale, puff) }
+    }
+  } by {
+    if ruler.is_on(goal, x, y, scale) {
+      ruler.every_angle_is_blocked(marker.spot, goal, made.puffs, x, y, scale)
+    }
+  }
 }
 
 // A reader who trusts the key's count never gets a different answer from the one that it prints.
