@@ -71,7 +71,7 @@ pub fn place(
     candidates.band_ends = band_ends(chart, candidates.ashore + candidates.at_sea, count)
   }
 
-  for _ in 0..max_tosses {
+  for toss_number in 0..max_tosses {
     tosses = List.filled_by(count, _ => rng.chance(0.5))
     if spread_out(chart, width, candidates, tosses) is some(tossed)
         and spread_out(chart, width, candidates, tosses.map(toss => not toss)) is some(opposite) {
@@ -80,6 +80,12 @@ pub fn place(
 
     rng.shuffle(edit candidates.ashore)
     rng.shuffle(edit candidates.at_sea)
+
+    // Bands are narrow on a crowded map, and it holds more if each marker takes the highest spot.
+    if by_letter and toss_number >= max_tosses / 2 {
+      candidates.ashore.sort_by(number => chart.waypoints[number].spot.y)
+      candidates.at_sea.sort_by(number => chart.waypoints[number].spot.y)
+    }
   }
 
   none

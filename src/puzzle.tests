@@ -125,3 +125,9 @@ test "at hard, a marker that a ruler reaches is refused, though no way to it is 
   expect Puzzle.checked(made.recipe, made.shore, made.ship, made.puffs, [marker.route]) is not none
   expect Puzzle.checked(made.recipe, made.shore, made.ship, puffs, [marker.route]) is none
 }
+
+test "a crowded map at a level still has room for its letters" {
+  set_time_limit(120s)
+  made = make(Recipe { seed: 0, size: 20, markers: 20, fog: 15, level: :easy })
+  expect made.markers.map(marker => marker.spot.y).is_sorted()
+}
