@@ -380,6 +380,9 @@ fn first_stream(level: Level?) -> Int {
 
 fn attempt(recipe: Recipe, edit rng: random.Rng) -> Puzzle {
   claim if succeeds { follows(result, recipe) and has_deep_markers(result) }
+  claim if succeeds {
+    any mark_out returned made { made == result }
+  }
 
   shore = growth.grow(recipe.size, edit rng) else fail Problem.no_coast
   width = growth.map_width(recipe.size)
