@@ -65,13 +65,14 @@ pub fn place(
   }
 
   wanted = max(count * candidates_per_marker, min_candidates)
-  var candidates =
-    by_side(shore, chart, deep_waypoints(shore, chart, width, wanted, reach, edit rng))
-  if by_letter {
-    candidates.band_ends = band_ends(chart, candidates.ashore + candidates.at_sea, count)
-  }
+  deep = deep_waypoints(shore, chart, width, wanted, reach, edit rng)
+  var candidates = by_side(shore, chart, deep)
+  if by_letter { candidates.band_ends = band_ends(chart, deep, count) }
 
   for toss_number in 0..max_tosses {
+    invariant every number in candidates.ashore { deep.has(number) }
+    invariant every number in candidates.at_sea { deep.has(number) }
+
     tosses = List.filled_by(count, _ => rng.chance(0.5))
     if spread_out(chart, width, candidates, tosses) is some(tossed)
         and spread_out(chart, width, candidates, tosses.map(toss => not toss)) is some(opposite) {
