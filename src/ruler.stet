@@ -106,16 +106,10 @@ pub proof fn every_angle_is_blocked(
   claim any puff in puffs { runs_into(spot, x, y, scale, puff) }
 
   spec offset = x - goal.from.x * scale + y - goal.from.y * scale
-  spec length = goal.to.x - goal.from.x + goal.to.y - goal.from.y
-  prove goal.from.x <= goal.to.x and goal.from.y <= goal.to.y
-  a_stop_is_near(offset, scale, length)
-
   spec i = nearest_stop(offset, scale)
   prove 0 <= i < stop_count(goal)
 
   spec line = Segment { from: spot, to: stop(goal, i) }
-  prove is_blocked(spot, goal, i, puffs)
-  prove (x - line.to.x * scale).abs() + (y - line.to.y * scale).abs() <= bite * scale
   prove every puff in puffs {
     if bites(line, puff) { runs_into(spot, x, y, scale, puff) }
   } by {

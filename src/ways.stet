@@ -95,8 +95,6 @@ fn touched_tiles(shore: Coast, size: Size) -> List<List<Bool>> {
 
   var is_touched = List.filled(size, List.filled(size, false))
   for i in 0..shore.points.size {
-    invariant is_square(is_touched, size) and are_clear_unless(is_touched, shore, i)
-
     step = shore.step(i)
     mark(edit is_touched, span(step.from.y, step.to.y, size), span(step.from.x, step.to.x, size))
   }
@@ -109,8 +107,6 @@ fn mark(edit marks: List<List<Bool>>, rows: (Int, Int), columns: (Int, Int)) {
   claim is_marked(old marks, marks, rows, columns)
 
   for row in rows.0..rows.1 {
-    invariant is_marked(old marks, marks, (rows.0, row), columns)
-
     spec before = marks
     for column in columns.0..columns.1 {
       invariant is_marked(before, marks, (row, row + 1), (columns.0, column))
@@ -126,11 +122,7 @@ fn grounds_of(shore: Coast, size: Size) -> List<List<Ground>> {
   is_touched = touched_tiles(shore, size)
   var grounds = List.filled(size, List.filled(size, Ground.mixed))
   for row in 0..size {
-    invariant is_square(grounds, size) and are_true_to(grounds, shore)
-
     for column in 0..size {
-      invariant is_square(grounds, size) and are_true_to(grounds, shore)
-
       if not is_touched[row][column] and grounds[row][column] == :mixed {
         flood(edit grounds, Tile { row, column }, is_touched, shore)
       }

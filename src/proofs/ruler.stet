@@ -26,6 +26,8 @@ proof fn nearest_point_is_inside(line: Segment, center: Point, distance: Distanc
   spec along = line.dot(Segment { from: line.from, to: center })
   prove scaled_squared_distance(line, part, whole, center)
     == square(ux * part - vx * whole) + square(uy * part - vy * whole)
+
+  // The nearest point is the line's start, its end or somewhere between.
   if along <= 0 {
     scaling_keeps_inside(-vx, -vy, distance, whole)
   } else if along >= line.squared_length() {
@@ -53,25 +55,20 @@ proof fn middle_is_inside(
   claim square(ux * part - vx * whole) + square(uy * part - vy * whole) < square(distance * whole)
 
   prove square(ux * part - vx * whole) + square(uy * part - vy * whole) == across * across * whole
-  mul_monotonic(across * across + 1, distance * distance * whole, whole)
 }
 
 proof fn scaling_keeps_inside(x: Int, y: Int, radius: Int, scale: Int) {
   require scale > 0, square(x) + square(y) < square(radius)
   claim square(x * scale) + square(y * scale) < square(radius * scale)
-
-  mul_monotonic(square(x) + square(y) + 1, square(radius), square(scale))
 }
 
 proof fn nudge_keeps_inside(x: Int, y: Int, radius: Int, dx: Int, dy: Int, slack: Int) {
   require radius >= 0, square(x) + square(y) < square(radius), dx.abs() + dy.abs() <= slack
   claim square(x + dx) + square(y + dy) < square(radius + slack)
 
-  prove x.abs() <= radius and y.abs() <= radius
   prove x * dx <= radius * dx.abs() and y * dy <= radius * dy.abs()
 
   mul_monotonic(dx.abs() + dy.abs(), slack, radius)
-  prove square(dx) + square(dy) <= square(slack)
 }
 
 proof fn nearby_line_runs_in(line: Segment, puff: Puff, x: Int, y: Int, scale: Int) {
@@ -105,22 +102,9 @@ proof fn nearby_line_runs_in(line: Segment, puff: Puff, x: Int, y: Int, scale: I
 proof fn share_is_smaller(dx: Int, dy: Int, most: Int, part: Int, whole: Int) {
   require dx.abs() + dy.abs() <= most, 0 <= part <= whole
   claim (dx * part).abs() + (dy * part).abs() <= most * whole
-
-  mul_monotonic(dx.abs() + dy.abs(), most, part)
-  mul_monotonic(part, whole, most)
 }
 
 // Returns the number of the stop that's nearest to a point `offset / scale` along a goal.
 spec fn nearest_stop(offset: Int, scale: Int) -> Int {
   if scale <= 0 { 0 } else { (offset + stride / 2 * scale) / (stride * scale) }
-}
-
-proof fn a_stop_is_near(offset: Int, scale: Int, length: Int) {
-  require scale > 0, 0 <= offset <= length * scale
-
-  spec i = nearest_stop(offset, scale)
-  claim 0 <= i and i * stride < length + stride
-  claim (offset - min(i * stride, length) * scale).abs() <= bite * scale
-
-  prove i * stride * scale <= offset + stride / 2 * scale < (i + 1) * stride * scale
 }

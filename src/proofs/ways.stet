@@ -83,6 +83,7 @@ proof fn neighbors_share_a_side(tile: Tile, next: Tile, shore: Coast) {
     is_inside(shore, next.corner()) == is_inside(shore, tile.corner())
   }
 
+  // One of the two tiles has the other's corner on its edge.
   clear_tile_has_one_side(tile, next.corner(), shore)
   clear_tile_has_one_side(next, tile.corner(), shore)
 }
