@@ -1,7 +1,10 @@
 # Notes
 
 ## Open questions about the spec
-None.
+With no level, a step of the coast that the puzzle leaves out can lie across a slit in the fog, up to
+16 wide, of which the fog's outline covers 12. A reader who slipped through would miss a shore. The
+levels avoid this. Should sheets with no level avoid it too? That would change some seeds' puzzles, so
+for now they stay as they were.
 
 ## Rules that must always hold
 1. The coast is one closed curve, and it never touches itself.
@@ -36,7 +39,8 @@ The first ten hold at every level too.
 - Land and sea are equally likely over all the markers, but the outermost spots that are deep enough
   tend to be on one side. So with no level, the first and last letters are ashore about 60% of the
   time on the usual map, nearly 75% with 26 markers, and under a third of the time at size 12.
-- At a level, the coins are tossed letter by letter, so no letter leans to either side.
+- At a level, the coins are tossed letter by letter, so no letter leans to either side. Each letter
+  keeps to its own band of the map, so a few fewer markers fit than with no level.
 - Markers are lettered from the top of the map down. Each has several shores between it and the map's
   edge in each of eight directions: at least 2 on the smallest map, and 5 on the usual one.
 - `--fog` is the least that's hidden. The last cloud may hide a little more.
@@ -44,10 +48,16 @@ The first ten hold at every level too.
 - The key's routes branch from each other, so one may not be the shortest way to its marker.
 - If an island has no room for the markers, the fog or the routes, up to seven more are grown before
   giving up.
-- A level that can't be met is refused, and never swapped for an easier sheet.
+- At a level, each island gets eight sets of markers, each nearer to the middle than the last, since
+  those take less fog to hide. If none meets the level, the run is refused, even if some puzzle could
+  have. It never hides more than `--fog` asks for to meet one. Medium and hard with no fog are refused
+  at once.
+- A line to the ship is one to any part of its picture, and a line that only grazes the fog counts as
+  clear.
 - At a level's defaults, every seed from 0 to 199 makes a puzzle within five seconds.
 - At every level the fog comes in ragged banks over the coast, and not as a fence in the open sea.
-- At a level, a cloud is left out if it would leave a slit with an undrawn step of the coast across it.
+- The puzzle leaves out a step of the coast that has both ends under the fog. At a level, no such step
+  lies across a gap between two puffs, where a way could cross it unseen.
 - A seed grows a different island at each level, and without one.
 - Both sheets print the seed and the options. A level is beside the title, and ends the options.
 - A run only looks at and touches its own two names, so one seed can have sheets at every level.

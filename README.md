@@ -14,6 +14,7 @@ saved, it prints their paths, the key's first. Open them in a browser to print t
 | Option | Range | Default | |
 |-|-|-|-|
 | `--seed` | 0 or more | random | The same seed and options make the same puzzle |
+| `--level` | easy, medium or hard | none | How hard it is. A level has its own defaults for the next three |
 | `--size` | 12 to 200 | 36 | About how many channels lie across the island |
 | `--markers` | 1 to 26 | 8 | How many spots to ask about |
 | `--fog` | 0 to 60 | 30 | The percentage of the coast to hide |
@@ -30,6 +31,33 @@ true size, save it from the browser as a PDF. On smaller paper it's shrunk to fi
 
 The default takes under a second, and the largest about half a minute. The exit code is 1 if the
 markers, the fog or the routes don't fit, 2 for a wrong option, and 3 if a file can't be saved.
+
+## Levels
+Without a level, a marker may be at the end of an open channel, or 45 shores along the key's route.
+With one, every marker keeps to its row of this table:
+
+| `--level` | The key's count is | No way to it crosses fewer than | Size | Markers | Fog |
+|-|-|-|-|-|-|
+| `easy` | 2 to 7 | (no rule) | 20 | 4 | 15 |
+| `medium` | 2 to 11 | 2 shores | 36 | 8 | 35 |
+| `hard` | 4 to 15 | 4 shores | 36 | 6 | 50 |
+
+A way is any path that stays out of the fog, from the ship or from anywhere on the frame, through any
+gap however narrow. The key's routes start at the ship, and needn't have the fewest crossings. At
+hard a ruler is no help either: every straight line from a marker to the frame or the ship runs into
+fog. The last three columns are defaults, which `--size`, `--markers` and `--fog` override.
+
+    out/ashore club --seed 7 --level easy
+    out/ashore club --seed 7 --level hard --size 40 --markers 3 --fog 55
+
+The files are `key-SEED-LEVEL.svg` and `puzzle-SEED-LEVEL.svg`, and both show the level. A run only
+touches its own two names, so one folder can hold every group's sheets. A seed grows a different island
+at each level, so one group's sheets are no help with another's.
+
+At a level's defaults a puzzle takes a second or two. If no puzzle that meets the level is found, the
+run exits with 1, says what to change, and saves and removes nothing. Medium and hard can't be met
+with `--fog 0`, and with the usual size and markers, hard needs about `--fog 40`. Giving up takes about half a
+minute at the usual size, and a poster of size 200 can take several minutes even when it's made.
 
 ## How sure it is
 Distances are in map units, of which 100 are about 5 mm, or more below size 36. The shore is drawn
@@ -50,9 +78,9 @@ marker is on land, which is exactly when its count is odd.
   stretches of coast that are in sight. So it doesn't read the answers or the routes. Picking out
   those stretches is only tested.
 
-It's also proved that a puzzle is only refused after eight tries at an island, that no path is
-printed until both sheets are saved, and that a run with no `--seed` removes nothing and only saves by
-a call that refuses a name that's taken.
+It's also proved that a puzzle is only refused after eight tries at an island, unless it's medium or
+hard with no fog, that no path is printed until both sheets are saved, and that a run with no `--seed`
+removes nothing and only saves by a call that refuses a name that's taken.
 
 **Checked on every run,** in exact arithmetic, before anything is saved. It's proved that no puzzle
 skips these checks, and that what passes them has these properties:
@@ -67,12 +95,24 @@ skips these checks, and that what passes them has these properties:
 - The coast, the markers and the routes are at least 40 inside the map's frame.
 - The circle that holds the ship's picture is inside the frame, off the coast, and at least 55 from
   the fog.
+- At a level, each of the key's counts is in the level's range.
+- At medium and hard, every way to a marker goes between land and sea at least 2 or 4 times. The proof
+  is of ways that move one unit at a time, across or down the map. They may stray 2 into the fog, so
+  that no gap is too narrow for them.
+- At hard, the straight line from a marker to any point of the frame, or of a square around the ship's
+  picture, runs into the fog. That includes the points between whole numbers.
 
 **Only tested.** The proofs say nothing of a run that panics or never ends, and apart from what the
 puzzle's sheet depends on, they stop short of the SVG.
 - That a puzzle is found at all, and that the fog doesn't hide much more than was asked for.
 - That markers are on land about half the time, on finished puzzles that are crowded or very foggy
   too. That's over all of a puzzle's markers: NOTES.md says how the outermost ones lean.
+- That at a level's defaults, seeds 0 to 199 each make a puzzle within five seconds, with each letter
+  ashore 35% to 65% of the time, and that the largest size can be made at each level. Those scripts
+  are in `slow/`, and are run by hand.
+- That a level's island differs from the others', that its fog lies over the coast, and that no step
+  that its puzzle leaves out lies across a gap in the fog. Test readers also look for short ways and
+  clear lines on the finished sheets.
 - That markers are spread out and lettered from the top down, that routes cross the shore squarely
   and miss the other markers, and that the key's dots are where its routes meet the shore.
 - The sheets' text, at sizes from 12 up to the default. A test reader that sees only the puzzle walks
@@ -81,7 +121,7 @@ puzzle's sheet depends on, they stop short of the SVG.
   the key's list of answers is read.
 - How the sheets look, by a small model of an SVG viewer and not a real one: the colors of land and
   sea, the letters, the pen's width, the order of layers, and the size of the ship and the page.
-- That two sample seeds still make the same puzzles and keys as in earlier versions.
+- That a few sample seeds still make the same puzzles and keys as in earlier versions.
 - That no word or letter is smaller than on the default sheet.
 - That each sheet asks a browser for paper of its own size. Printing was only tried by hand, to PDF in
   Chromium.
