@@ -48,10 +48,10 @@ The first ten hold at every level too.
 - The key's routes branch from each other, so one may not be the shortest way to its marker.
 - If an island has no room for the markers, the fog or the routes, up to seven more are grown before
   giving up.
-- At a level, each island gets eight sets of markers, each nearer to the middle than the last, since
-  those take less fog to hide. If none meets the level, the run is refused, even if some puzzle could
-  have. It never hides more than `--fog` asks for to meet one. Medium and hard with no fog are refused
-  at once.
+- At a level, each island gets up to eight sets of markers, each nearer to the middle than the last,
+  since those take less fog to hide. If none meets the level, the run is refused, even if some puzzle
+  could have. It never hides more than `--fog` asks for to meet one. Medium and hard with no fog are
+  refused at once.
 - A line to the ship is one to any part of its picture, and a line that only grazes the fog counts as
   clear.
 - At a level's defaults, every seed from 0 to 199 makes a puzzle within five seconds.

@@ -112,11 +112,18 @@ pub fn Landmarks.shortcuts(self, shore: Coast, chart: Chart, puffs: [Puff]) -> S
 // The puzzle leaves out a step that has both ends under the fog. Returns true if the cloud would
 // put such a step across a gap between two puffs, where a way could cross it without counting it.
 fn leaves_slit(cloud: [Puff], puffs: [Puff], shore: Coast) -> Bool {
-  nearby =
-    puffs.filter(puff => cloud.any(other => puff.comes_within(coast.max_step, other))) + cloud
+  middle = cloud.first()?.center else return false
+  var reach = 0
+  for puff in cloud {
+    reach =
+      max(reach, puff.center.squared_distance(middle).isqrt() + 1 + puff.radius + coast.max_step)
+  }
+
+  // Only the steps that begin within that reach can have an end under the cloud.
+  nearby = puffs.filter(puff => middle.is_within(reach + coast.max_step + puff.radius, puff.center))
+    + cloud
   any i in 0..shore.points.size {
-    step = shore.step(i)
-    cloud.any(puff => puff.covers(step.from) or puff.covers(step.to)) and spans_slit(step, nearby)
+    shore.points[i].is_within(reach, middle) and spans_slit(shore.step(i), nearby)
   }
 }
 
@@ -125,11 +132,11 @@ fn spans_slit(step: Segment, puffs: [Puff]) -> Bool {
   second = puffs.filter(puff => puff.covers(step.to))
   not first.is_empty()
     and not second.is_empty()
-    and not first.any(a => second.any(b => a.comes_within(0, b)))
+    and not first.any(a => second.any(b => a.overlaps(b)))
 }
 
-fn Puff.comes_within(self, gap: Int, other: Puff) -> Bool {
-  @center.is_within(@radius + gap + other.radius, other.center)
+fn Puff.overlaps(self, other: Puff) -> Bool {
+  @center.is_within(@radius + other.radius, other.center)
 }
 
 fn drop_hidden(edit points: List<Point>, cloud: [Puff]) {

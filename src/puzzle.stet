@@ -392,8 +392,10 @@ fn attempt(recipe: Recipe, edit rng: random.Rng) -> Puzzle {
   ship = Point { x: inset, y: width - inset }
   chart = Chart.new(shore, width, ship)
 
+  // The outermost spots are seldom worth a try, if every line from them has to be blocked.
+  first_round = if recipe.level?.bars_ruler == true { 1 } else { 0 }
   var furthest = Problem.crowded
-  for round in 0..if recipe.level is none { 1 } else { max_placements } {
+  for round in first_round..if recipe.level is none { 1 } else { max_placements } {
     return mark_out(recipe, shore, chart, ship, reach_in(round, width), edit rng) catch problem {
       furthest = further(furthest, problem)
       continue

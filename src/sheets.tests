@@ -365,8 +365,8 @@ test "a seed and its options go on making the same map, routes and answers" {
     (Recipe { seed: 2, size: 12, markers: 4, fog: 30 }, "4abc88df8f78a89b"),
     (usual, "a7083dbc6cbf0d89"),
     (easy, "3742f92a2acba0d0"),
-    (medium, "7c47120f499d5e59"),
-    (hard, "a21cef507bdb6390"),
+    (medium, "07c60b6d08faa602"),
+    (hard, "57b8327e1b27b7b5"),
   )
 
   (question, key) = both_sheets(recipe)

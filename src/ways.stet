@@ -9,7 +9,7 @@ import ./geometry { Coordinate, Point, Segment, square }
 import ./sides { is_inside }
 
 // This is small enough that the two shores of a channel are never in neighboring tiles.
-const tile_width = 16
+const tile_width = 20
 
 // A way may stray this far into the fog, so that no gap is too narrow for it.
 const leeway = 2

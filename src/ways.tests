@@ -14,9 +14,9 @@ fn fewest_to(spot: Point, shore: Coast, puffs: [Puff], start: Point = ship) -> I
 
 test "every tile that has a side is wholly on it, and only those along the coast have none" {
   shore = valid(peanut(100.0))
-  grounds = grounds_of(shore, 126)
-  for i in 0..126 * 126 {
-    (row, column) = (i / 126, i % 126)
+  grounds = grounds_of(shore, 101)
+  for i in 0..101 * 101 {
+    (row, column) = (i / 101, i % 101)
     (ground, near) = (grounds[row][column], Tile { row, column }.corner())
     if ground == :mixed {
       expect shore.points.any(point => point.is_within(40, near))
