@@ -1,10 +1,11 @@
 # Notes
 
 ## Open questions about the spec
-With no level, a step of the coast that the puzzle leaves out can lie across a slit in the fog, up to
-16 wide, of which the fog's outline covers 12. A reader who slipped through would miss a shore. The
-levels avoid this. Should sheets with no level avoid it too? That would change some seeds' puzzles, so
-for now they stay as they were.
+What should `--tally` do when every marker is on the same side? "0 of the 4" or "4 of the 4" gives
+every answer away, against rule 6, and the map and the key mustn't change. So for now that puzzle is
+saved with no line, and the run says why. It happens on about one sheet in 8 at easy, and always with
+one marker. A reader who knows that a tally was asked for can still tell that the markers are all on
+one side, though not which. Would you rather have the line anyway, or have such a run refused?
 
 ## Rules that must always hold
 1. The coast is one closed curve, and it never touches itself.
@@ -21,8 +22,12 @@ for now they stay as they were.
 12. No way to a marker crosses fewer shores than its level says. A way starts at the ship or anywhere
     on the frame, and may use any gap in the fog, however narrow.
 13. At hard, every straight line from a marker to the frame or the ship runs into fog.
+14. The number in a tally is the number of markers that the key says are ashore.
+15. `--tally` changes nothing in the map, the key, the line of options, the page's size or the files'
+    names. Without it, a run's files and messages are as they were before the option was added, apart
+    from the help and the hints for a mistyped option.
 
-The first ten hold at every level too.
+The first ten hold at every level too, and all of them hold with `--tally`.
 
 ## Other rules
 - The known spot is a ship, which is always in the open sea.
@@ -60,6 +65,9 @@ The first ten hold at every level too.
   lies across a gap between two puffs, where a way could cross it unseen.
 - A seed grows a different island at each level, and without one.
 - Both sheets print the seed and the options. A level is beside the title, and ends the options.
+- A tally is centered between the answer boxes and the line of options, in words at least as large as
+  the boxes', and overlaps nothing. With 13 markers or more, the boxes move up 2 mm on the usual page
+  to make room for it.
 - A run only looks at and touches its own two names, so one seed can have sheets at every level.
 - A run saves the key first, and one with `--seed` removes that seed's old puzzle before that, so a
   failure never leaves a puzzle without its own key. Runs that share a folder take turns to save.
