@@ -132,3 +132,8 @@ puzzle's sheet depends on, they stop short of the SVG.
 
 The puzzle is meant for paper. Anyone who has the program can make the key from the printed seed, and
 the order of the points in the puzzle's file shows which side of each shore is land.
+
+With no level, a step of the coast that the puzzle leaves out can lie across a slit in the fog, and a
+reader who slipped through it would miss a shore. Such a slit is at most 16 wide, of which the fog's
+outline covers 12, so what could show is narrower than the pen. None showed on 300 sheets. The levels
+leave no such slit.
