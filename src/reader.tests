@@ -55,6 +55,9 @@ fn entry_markup(sheet: Str) -> List<Str> {
   copy listing.split_text("<circle").list()[1..]
 }
 
+// The line that a reader checks their answers by.
+pub fn tally(sheet: Str) -> Text? { between(try sheet.cut_text("id=\"tally\"").1, ">", "<") }
+
 // The page's width and height, and the width of the map's frame on it, in millimeters.
 pub fn millimeters(sheet: Str) -> (F64, F64, F64) {
   [_, page, map] = sheet.split_text("<svg ").list() else panic("expected one map on the page")

@@ -28,12 +28,15 @@ fn question_sheet(
   ship: Point,
   puffs: [Puff],
   spots: [Point],
+  tally: Int? = none,
 ) -> Text {
   var lines = List<Html>(), pins = List<Html>(), blanks = List<Html>()
   for stretch in shores { lines.push("<polyline points=\"{listed(stretch)}\"/>\n") }
   for i, spot in spots {
     pins.push(pin(i, spot, marker_color))
-    blanks.push(answer_entry(i, spots.size, marker_color, "☐ ashore", "☐ at sea"))
+    blanks.push(
+      answer_entry(i, spots.size, marker_color, "☐ ashore", "☐ at sea", tally is not none)
+    )
   }
 
   map: Html = """
@@ -52,10 +55,11 @@ fn question_sheet(
     ],
     map,
     blanks,
+    if tally is some(ashore) { tally_line(ashore, spots.size) } else { "" },
   )
 }
 
-pub fn puzzle_sheet(made: Puzzle) -> Text {
+pub fn puzzle_sheet(made: Puzzle, wants_tally: Bool = false) -> Text {
   spots = marker_spots(made)
   question_sheet(
     made.recipe,
@@ -63,7 +67,15 @@ pub fn puzzle_sheet(made: Puzzle) -> Text {
     made.ship,
     made.puffs,
     spots,
+    if wants_tally { tally_of(made) } else { none },
   )
+}
+
+// How many markers are ashore. Returns none if that's all or none of them, since a reader who was
+// told so would have every answer.
+pub fn tally_of(made: Puzzle) -> Int? {
+  ashore = made.markers.count(marker => marker.is_ashore)
+  if 0 < ashore < made.markers.size { ashore } else { none }
 }
 
 fn marker_spots(made: Puzzle) -> List<Point> { made.markers.map(marker => marker.spot) }
@@ -137,7 +149,14 @@ pub fn key_sheet(made: Puzzle) -> Text {
   )
 }
 
-fn page(recipe: Recipe, name: Str, advice: [Str; 2], map: Html, entries: [Html]) -> Text {
+fn page(
+  recipe: Recipe,
+  name: Str,
+  advice: [Str; 2],
+  map: Html,
+  entries: [Html],
+  footnote: Html = "",
+) -> Text {
   var title = "{name}"
   var options =
     "seed {recipe.seed} · size {recipe.size} · markers {recipe.markers} · fog {recipe.fog}"
@@ -160,7 +179,7 @@ fn page(recipe: Recipe, name: Str, advice: [Str; 2], map: Html, entries: [Html])
     {map}
     </svg>
     <rect x="30" y="155" width="940" height="940" fill="none" stroke="{ink}" stroke-width="1.5"/>
-    <g id="answers">{entries}</g>
+    <g id="answers">{entries}</g>{footnote}
     <text x="500" y="1278" font-size="12" fill="#66717d">{options}</text>
     </svg>
 
@@ -212,15 +231,33 @@ fn pin(index: Int, spot: Point, color: Str) -> Html {
     """
 }
 
-// One of `count` entries under the map, which fill up to four rows.
-fn answer_entry(index: Int, count: Int, color: Str, first: Str, second: Str) -> Html {
+// One of `count` entries under the map, which fill up to four rows. Four have to move up to leave
+// room for a tally.
+fn answer_entry(
+  index: Int,
+  count: Int,
+  color: Str,
+  first: Str,
+  second: Str,
+  is_above_tally: Bool = false,
+) -> Html {
   columns = max(min(count, 4), count.ceil_div(4))
   column_width = 940 / columns
   x = 30 + index % columns * column_width + column_width / 2 - 40
-  y = 1126 + index / columns * if count <= 12 { 48 } else { 37 }
+  has_four_rows = count > 12
+  top = if has_four_rows and is_above_tally { 1117 } else { 1126 }
+  y = top + index / columns * if has_four_rows { 37 } else { 48 }
   """
     <g transform="translate({x} {y})"><g transform="scale(0.3)">{pin(index, Point { x: 0, y: 0 }, color)}</g><g font-size="14" text-anchor="start"><text x="19" y="-3">{first}</text><text x="19" y="13">{second}</text></g></g>
 
+    """
+}
+
+fn tally_line(ashore: Int, count: Int) -> Html {
+  verb = if ashore == 1 { "is" } else { "are" }
+  """
+
+    <text id="tally" x="500" y="1260" font-size="14">Check your answers: {ashore} of the {count} markers {verb} ashore.</text>
     """
 }
 

@@ -304,9 +304,9 @@ fn is_as_readable(sheet: Str, usual_sheet: Str) -> Bool {
 }
 
 // A puzzle's sheet with all of its words and no island, which is quick to make at any size.
-fn bare_sheet(size: growth.MapSize) -> Text {
+fn bare_sheet(size: growth.MapSize, markers: Size = 1, tally: Int? = none) -> Text {
   spot = Point { x: 500, y: 500 }
-  question_sheet(Recipe { ..usual, size }, [], spot, [], [spot])
+  question_sheet(Recipe { ..usual, size }, [], spot, [], List.filled(markers, spot), tally)
 }
 
 test "at any size, no word or letter is smaller than on the usual sheet" {
@@ -434,4 +434,61 @@ test "at a level, no step that the puzzle leaves out lies across a slit in the f
       a => covers[i].any(b => a.center.distance(b.center) < a.radius + b.radius)
     )
   }
+}
+
+test "a tally is the key's total, and is left out if that would give every answer away" {
+  set_time_limit(120s)
+  count = each(1, 2, 3)
+  var totals = Set<Int>()
+  for seed in 0..=25 {
+    made = puzzle.make(Recipe { seed, size: 12, markers: count, fog: 0 })
+    (plain, tallied) = (puzzle_sheet(made), puzzle_sheet(made, wants_tally: true))
+    ashore = reader.answers(key_sheet(made)).count(answer => answer.is_ashore)
+    totals.add(ashore)
+
+    expect reader.tally(plain) is none
+    if ashore == 0 or ashore == count {
+      expect tallied == plain
+    } else {
+      expect reader.tally(tallied)?.starts_with("Check your answers: {ashore} of the {count} ")
+        == true
+    }
+  }
+
+  // These seeds have every total, from none to all.
+  expect totals.size == count + 1
+}
+
+test "a tally says \"is\" of one marker, and \"are\" of more" {
+  expect reader.tally(bare_sheet(36, 4, 1)) == "Check your answers: 1 of the 4 markers is ashore."
+  expect reader.tally(bare_sheet(36, 8, 4)) == "Check your answers: 4 of the 8 markers are ashore."
+  expect reader.tally(bare_sheet(36, 26, 21))
+    == "Check your answers: 21 of the 26 markers are ashore."
+}
+
+test "a tally is centered, as large as the boxes' words, and clear of them and of the options" {
+  count = each(2..=26)
+  labels = viewer.labels_under_map(bare_sheet(each(12, 36, 200), count, 1))
+  [line, options] = labels[2 * count..] else panic("expected two lines after the boxes")
+  expect line.text.starts_with("Check your answers") and options.text.starts_with("seed")
+  expect line.x == 500.0 and line.anchor == "middle" and line.bottom() < options.top()
+
+  frame_bottom = 1096.0
+  for box in labels[..2 * count] {
+    expect box.font_size <= line.font_size
+    expect frame_bottom < box.top() and box.bottom() < line.top()
+  }
+}
+
+test "a tally changes nothing else, except that four rows of boxes move up together" {
+  count = each(2..=26)
+  (plain, tallied) = (bare_sheet(36, count), bare_sheet(36, count, 1))
+  expect tallied.cut_text("id=\"answers\"").0 == plain.cut_text("id=\"answers\"").0
+  expect reader.entries(tallied) == reader.entries(plain)
+
+  (before, after) = (viewer.labels_under_map(plain), viewer.labels_under_map(tallied))
+  lift = if count <= 12 { 0.0 } else { 9.0 }
+  expect after[..2 * count]
+    == before[..2 * count].map(box => viewer.Label { ..box, y: box.y - lift })
+  expect after.size == before.size + 1 and after.last() == before.last()
 }

@@ -227,3 +227,48 @@ fn Lettering.inside(self, tag: html.Tag) -> Lettering {
 
   inner
 }
+
+// A piece of text outside the map, in the page's units. `y` is its baseline.
+pub data Label { text: Text = "", x: F64, y: F64, font_size: F64, anchor: Text }
+
+// These leave room for the tallest and the deepest letters of DejaVu Serif, and so of Georgia.
+pub fn Label.top(self) -> F64 { @y - 0.93 * @font_size }
+pub fn Label.bottom(self) -> F64 { @y + 0.24 * @font_size }
+
+// The text that follows the map's frame, apart from the letters in the markers' discs.
+pub fn labels_under_map(sheet: Str) -> List<Label> {
+  [_, under, _] = sheet.split_text("</svg>").list() else panic("expected one map on the page")
+  anchor = (sheet.cut_text("text-anchor=\"").1 else panic("no anchor")).cut('"').0
+  var open: List<Label?> = [Label { x: 0.0, y: 0.0, font_size: 0.0, anchor }]
+  var labels = List<Label>()
+  for token in html.tokens(under) {
+    match token {
+      :start(tag) if not tag.is_self_closing => {
+        open.push(if open[open.size - 1] is some(outer) { outer.inside(tag) } else { none })
+      }
+      :text(text) if not text.is_blank() => if open[open.size - 1] is some(label) {
+        labels.push(Label { ..label, text })
+      }
+      :end(_) => _ = open.pop()
+      else => {}
+    }
+  }
+
+  labels
+}
+
+// Returns none inside a marker's disc, which is all that's scaled.
+fn Label.inside(self, tag: html.Tag) -> Label? {
+  var inner = copy self
+  if tag.get("transform") is some(transform) {
+    (x, y) = (try transform.strip_prefix("translate(")).trim_suffix(")").cut(' ')
+    inner.x += reader.number(x)
+    inner.y += reader.number(y)
+  }
+
+  if tag.get("x") is some(x) { inner.x += reader.number(x) }
+  if tag.get("y") is some(y) { inner.y += reader.number(y) }
+  if tag.get("font-size") is some(size) { inner.font_size = reader.number(size) }
+  if tag.get("text-anchor") is some(anchor) { inner.anchor = anchor }
+  inner
+}
