@@ -18,6 +18,7 @@ saved, it prints their paths, the key's first. Open them in a browser to print t
 | `--size` | 12 to 200 | 36 | About how many channels lie across the island |
 | `--markers` | 1 to 26 | 8 | How many spots to ask about |
 | `--fog` | 0 to 60 | 30 | The percentage of the coast to hide |
+| `--tally` | (no value) | off | Says on the puzzle how many markers are ashore |
 
     out/ashore warm-up --size 20 --markers 4 --fog 0
     out/ashore poster --size 80 --markers 20 --fog 50
@@ -58,6 +59,23 @@ At a level's defaults a puzzle takes a second or two. If no puzzle that meets th
 run exits with 1, says what to change, and saves and removes nothing. Medium and hard can't be met
 with `--fog 0`, and with the usual size and markers, hard needs about `--fog 40`. Giving up takes about half a
 minute at the usual size, and a poster of size 200 can take several minutes even when it's made.
+
+## Letting readers check their answers
+One missed shore flips an answer. With `--tally`, the puzzle has one more line below the answer boxes,
+so that a reader whose total is different knows to count again, without seeing the key:
+
+    out/ashore club --seed 7 --tally
+
+> Check your answers: 4 of the 8 markers are ashore.
+
+It works with or without a level. The map, the key, the line of options, the page's size and the files'
+names stay the same, so a key that's already printed still serves. Two slips can cancel out, so the
+right total doesn't prove that every answer is right.
+
+If all of the markers are ashore, or none is, the total would give every answer away. Then the puzzle
+is saved without the line, and the run says so on standard error, and still exits with 0. That's about
+one sheet in 8 with four markers, as at easy, one in 128 with eight, and every sheet with one marker.
+Try another seed, or more markers.
 
 ## How sure it is
 Distances are in map units, of which 100 are about 5 mm, or more below size 36. The shore is drawn

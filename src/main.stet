@@ -16,6 +16,7 @@ data Options {
   size: MapSize?,  // about how many channels lie across the island, by default 36 with no level
   markers: MarkerCount?,  // how many spots to ask about, by default 8 with no level
   fog: FogPercent?,  // the percentage of the coast to hide, by default 30 with no level
+  tally: Bool,  // say on the puzzle how many markers are ashore, unless all or none are
 }
 
 Options is cli.Cli { folder as "FOLDER", level as "--level" }
@@ -78,22 +79,22 @@ fn take_turn(folder: Path) -> io.Lock {
   io.lock("{folder}/")
 }
 
-fn save_replacing(folder: Path, made: Puzzle) {
+fn save_replacing(folder: Path, made: Puzzle, wants_tally: Bool) {
   _lock = take_turn(folder)
 
   // An older puzzle for this seed may have had other options, so it can't stay beside the new key.
   io.remove(puzzle_path(folder, made.recipe))
   io.save(key_path(folder, made.recipe), sheets.key_sheet(made))
-  io.save(puzzle_path(folder, made.recipe), sheets.puzzle_sheet(made))
+  io.save(puzzle_path(folder, made.recipe), sheets.puzzle_sheet(made, wants_tally))
 }
 
 // Saves nothing and returns false if another run took the seed while this puzzle was being made.
-fn save_if_free(folder: Path, made: Puzzle) -> Bool {
+fn save_if_free(folder: Path, made: Puzzle, wants_tally: Bool) -> Bool {
   _lock = take_turn(folder)
   if is_taken(folder, made.recipe) { return false }
 
   io.save_new(key_path(folder, made.recipe), sheets.key_sheet(made))
-  io.save_new(puzzle_path(folder, made.recipe), sheets.puzzle_sheet(made))
+  io.save_new(puzzle_path(folder, made.recipe), sheets.puzzle_sheet(made, wants_tally))
   true
 }
 
@@ -111,16 +112,17 @@ fn draw_free_seed(folder: Path, options: Options) -> Seed {
   }
 }
 
-// Returns the seed of the puzzle that it saved.
-fn make_and_save(folder: Path, options: Options) -> Seed {
+// Returns the puzzle that it saved.
+fn make_and_save(folder: Path, options: Options) -> Puzzle {
   if options.seed is some(seed) {
-    save_replacing(folder, puzzle.make(options.recipe(seed)))
-    return seed
+    made = puzzle.make(options.recipe(seed))
+    save_replacing(folder, made, options.tally)
+    return made
   }
 
   loop {
-    seed = draw_free_seed(folder, options)
-    if save_if_free(folder, puzzle.make(options.recipe(seed))) { return seed }
+    made = puzzle.make(options.recipe(draw_free_seed(folder, options)))
+    if save_if_free(folder, made, options.tally) { return made }
   }
 }
 
@@ -132,14 +134,20 @@ fn refusal(problem: puzzle.Problem, level: Level?) -> LogLine {
 fn main() -> u8 {
   options = cli.read<Options>("ashore") catch e { return cli.report(e) }
   folder = options.folder.path()
-  seed = make_and_save(folder, options) catch e {
+  made = make_and_save(folder, options) catch e {
     return match e {
       puzzle.Problem(problem) => io.report(1, refusal(problem, options.level))
       io.Error(reason) => io.report(3, "ashore: {reason}")
     }
   }
 
-  Console.print("{key_path(folder, options.recipe(seed))}")
-  Console.print("{puzzle_path(folder, options.recipe(seed))}")
+  Console.print("{key_path(folder, made.recipe)}")
+  Console.print("{puzzle_path(folder, made.recipe)}")
+  if options.tally and sheets.tally_of(made) is none {
+    io.print_error(
+      "ashore: the tally is left out, since it would give every answer away, so try another --seed or more --markers"
+    )
+  }
+
   0
 }

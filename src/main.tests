@@ -363,3 +363,79 @@ test "a seed grows a different island at each level, and with none" with scenari
     for i, island in islands { expect not islands[..i].has(island) }
   })
 }
+
+test "--tally says how many markers the key has ashore, with a level or without" with scenarios {
+  set_time_limit(120s)
+  (command, name, ashore, rest) = each(
+    ("club --seed 7 --tally", "7", 4, "8 markers are"),
+    ("club --seed 7 --level easy --tally", "7-easy", 3, "4 markers are"),
+    ("--tally club --seed 3 --level easy", "3-easy", 1, "4 markers is"),
+    ("club --tally --seed 7 --level hard", "7-hard", 3, "6 markers are"),
+    ("club --seed 5 --markers 26 --tally", "5", 11, "26 markers are"),
+  )
+
+  (key, question) = ("club/key-{name}.svg", "club/puzzle-{name}.svg")
+  with_tool(() => {
+    expect run_command(command) == CommandResult { stdout: "{key}\n{question}\n" }
+    expect reader.tally(saved(question)) == "Check your answers: {ashore} of the {rest} ashore."
+    expect reader.answers(saved(key)).count(answer => answer.is_ashore) == ashore
+  })
+}
+
+test "a run without --tally makes the same key, and the same puzzle less that line" with scenarios {
+  command = "club --seed 2 --size 12 --markers 5 --fog 10"
+  with_tool(() => {
+    expect run_command("{command} --tally") == CommandResult { stdout: paths_for(2) }
+    (key, question) = (saved("club/key-2.svg"), saved("club/puzzle-2.svg"))
+    expect reader.tally(question) == "Check your answers: 2 of the 5 markers are ashore."
+
+    expect run_command(command) == CommandResult { stdout: paths_for(2) }
+    expect saved("club/key-2.svg") == key
+    expect saved("club/puzzle-2.svg").lines()
+      == question.lines().filter(line => not line.contains("Check your answers"))
+  })
+}
+
+test "with no seed, the tally is that of the seed that was drawn" with scenarios {
+  with_draws([2], () => {
+    expect run_command("club --size 12 --markers 5 --fog 10 --tally")
+      == CommandResult { stdout: paths_for(2) }
+    expect reader.tally(saved("club/puzzle-2.svg"))
+      == "Check your answers: 2 of the 5 markers are ashore."
+  })
+}
+
+test "a tally that would give every answer away is left out, and the run says so" with scenarios {
+  (seed, markers) = each((1, 1), (9, 3), (25, 3))
+  options = "--seed {seed} --size 12 --markers {markers} --fog 0"
+  with_tool(() => {
+    result = run_command("club {options} --tally")
+    expect result.exit_code == 0 and result.stdout == paths_for(seed)
+    expect result.stderr.contains("the tally is left out")
+
+    expect run_command("plain {options}").stderr == ""
+    for name in ["key", "puzzle"] {
+      expect saved("club/{name}-{seed}.svg") == saved("plain/{name}-{seed}.svg")
+    }
+  })
+}
+
+test "--tally changes no refusal, and no message for a wrong option" with scenarios {
+  (command, code) = each(
+    ("club --seed 3 --level hard --fog 0", 1),
+    ("club --seed 3 --level expert", 2),
+    ("taken --seed 1 {quick}", 3),
+  )
+
+  with_tool(() => {
+    result = run_command("{command} --tally")
+    expect result == run_command(command) and result.exit_code == code and result.stdout == ""
+  })
+}
+
+test "--tally is in the help, and takes no value" with scenarios {
+  with_tool(() => {
+    expect run_command("--help").stdout.contains("--tally")
+    expect run_command("club --tally{each("=4", " 4")}").exit_code == 2
+  })
+}
