@@ -93,8 +93,11 @@ marker is on land, which is exactly when its count is odd.
   shores on the smallest map, 5 on the usual one, and more on larger ones. Spots are picked by trying
   this, and it's checked on every run that each route ends at the spot that was picked.
 - The puzzle's sheet depends only on the options, the ship, the fog, the markers' spots and the
-  stretches of coast that are in sight. So it doesn't read the answers or the routes. Picking out
-  those stretches is only tested.
+  stretches of coast that are in sight, and on the total if it has a tally. So it doesn't read the
+  routes, or the answers apart from that total. Picking out those stretches is only tested.
+- A tally is drawn exactly when `--tally` was given and there are markers on both sides, so it never
+  says all or none. Its total is the number of the key's answers that are "ashore", which is the number
+  of markers on land. Putting it into words on the sheet is only tested.
 
 It's also proved that a puzzle is only refused after eight tries at an island, unless it's medium or
 hard with no fog, that no path is printed until both sheets are saved, and that a run with no `--seed`
@@ -121,7 +124,7 @@ skips these checks, and that what passes them has these properties:
   picture, runs into the fog. That includes the points between whole numbers.
 
 **Only tested.** The proofs say nothing of a run that panics or never ends, and apart from what the
-puzzle's sheet depends on, they stop short of the SVG.
+puzzle's sheet depends on and a tally's numbers, they stop short of the SVG.
 - That a puzzle is found at all, and that the fog doesn't hide much more than was asked for.
 - That markers are on land about half the time, on finished puzzles that are crowded or very foggy
   too. That's over all of a puzzle's markers: NOTES.md says how the outermost ones lean.
@@ -139,6 +142,9 @@ puzzle's sheet depends on, they stop short of the SVG.
   the key's list of answers is read.
 - How the sheets look, by a small model of an SVG viewer and not a real one: the colors of land and
   sea, the letters, the pen's width, the order of layers, and the size of the ship and the page.
+- That a tally's line is centered, large enough and clear of its neighbors with 2 to 26 markers, and
+  that `--tally` leaves the key and the rest of the puzzle as they were, apart from moving four rows of
+  boxes up.
 - That a few sample seeds still make the same puzzles and keys as in earlier versions.
 - That no word or letter is smaller than on the default sheet.
 - That each sheet asks a browser for paper of its own size. Printing was only tried by hand, to PDF in

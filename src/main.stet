@@ -54,6 +54,11 @@ spec fn was_given_a_seed() -> Bool {
   any cli.read<Options> returned options { options.seed is not none }
 }
 
+// Every puzzle's sheet is drawn with --tally as it was given.
+claim before sheets.puzzle_sheet(_, wants_tally) {
+  any cli.read<Options> returned options { options.tally == wants_tally }
+}
+
 fn Options.recipe(self, seed: Seed) -> Recipe {
   Recipe {
     seed,

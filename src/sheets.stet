@@ -6,6 +6,7 @@ import ./geometry { Point }
 import ./growth
 import ./markers { marker_radius }
 import ./puzzle { Puzzle, Recipe }
+import ./sides
 
 const ink = "#1f2d3d"
 const paper_color = "#fffdf6"
@@ -60,6 +61,18 @@ fn question_sheet(
 }
 
 pub fn puzzle_sheet(made: Puzzle, wants_tally: Bool = false) -> Text {
+  // A tally has the key's total, which is the number of markers on land.
+  claim before tally_line(ashore, count) {
+    count == made.markers.size
+      and ashore == made.markers.count(marker => marker.is_ashore)
+      and ashore == made.markers.count(marker => sides.is_inside(made.shore, marker.spot))
+  }
+
+  // It never settles an answer: any marker could be one of those ashore, or one of the rest.
+  claim before tally_line(ashore, count) { ashore >= 1 and count - ashore >= 1 }
+
+  claim (tally_line called) == (wants_tally and has_both_answers(made))
+
   spots = marker_spots(made)
   question_sheet(
     made.recipe,
@@ -71,9 +84,15 @@ pub fn puzzle_sheet(made: Puzzle, wants_tally: Bool = false) -> Text {
   )
 }
 
+spec fn has_both_answers(made: Puzzle) -> Bool {
+  made.markers.any(marker => marker.is_ashore) and made.markers.any(marker => not marker.is_ashore)
+}
+
 // How many markers are ashore. Returns none if that's all or none of them, since a reader who was
 // told so would have every answer.
 pub fn tally_of(made: Puzzle) -> Int? {
+  claim (result is not none) == has_both_answers(made)
+
   ashore = made.markers.count(marker => marker.is_ashore)
   if 0 < ashore < made.markers.size { ashore } else { none }
 }
@@ -81,13 +100,15 @@ pub fn tally_of(made: Puzzle) -> Int? {
 fn marker_spots(made: Puzzle) -> List<Point> { made.markers.map(marker => marker.spot) }
 
 // Two puzzles that look alike outside the fog have the very same sheet, whatever their answers,
-// their routes and the coast under the fog may be.
-pub proof fn keeps_its_answers_hidden(a: Puzzle, b: Puzzle) {
+// their routes and the coast under the fog may be. A tally adds only its total, and one that's left
+// out doesn't tell all ashore from all at sea.
+pub proof fn keeps_its_answers_hidden(a: Puzzle, b: Puzzle, wants_tally: Bool) {
   require a.recipe == b.recipe, a.ship == b.ship, a.puffs == b.puffs
   require marker_spots(a) == marker_spots(b)
   require stretches_in_sight(a.shore, a.puffs) == stretches_in_sight(b.shore, b.puffs)
-  claim if puzzle_sheet(a) returns first {
-    if puzzle_sheet(b) returns second { first == second }
+  require not wants_tally or tally_of(a) == tally_of(b)
+  claim if puzzle_sheet(a, wants_tally) returns first {
+    if puzzle_sheet(b, wants_tally) returns second { first == second }
   }
 }
 
