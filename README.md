@@ -78,53 +78,56 @@ one sheet in 8 with four markers, as at easy, one in 128 with eight, and every s
 Try another seed, or more markers.
 
 ## How sure it is
+The proofs are about a puzzle as the program works it out. Reading the options that you type, and
+drawing the puzzle as SVG, are only tested. The proofs also say nothing of a run that panics or never
+ends.
+
 Distances are in map units, of which 100 are about 5 mm, or more below size 36. The shore is drawn
-13 wide.
+13 wide. Land is what's inside the coast, by the even-odd rule.
 
-**Proved, for any coast and route:** a route's count is the number of times that it crosses the
-coast, and it's odd exactly when its two ends are on opposite sides. Land is what the even-odd rule
-says is inside the coast. Each answer that's worked out for the key is "ashore" exactly when the
-marker is on land, which is exactly when its count is odd.
-
-**Proved, for any seed and options that make a puzzle:**
-- It has as many markers as were asked for, and its fog covers at least the share of the coast's
+**Proved:**
+- A route's count is the number of times that it crosses the coast. It's odd exactly when the route's
+  two ends are on opposite sides.
+- A marker's answer is "ashore" exactly when it's on land, which is exactly when its count is odd.
+- A puzzle has as many markers as were asked for, and its fog covers at least the share of the coast's
   points that was asked for.
-- A straight line from a marker to the map's edge, in any of eight directions, crosses at least 2
-  shores on the smallest map, 5 on the usual one, and more on larger ones. Spots are picked by trying
-  this, and it's checked on every run that each route ends at the spot that was picked.
-- The puzzle's sheet depends only on the options, the ship, the fog, the markers' spots and the
-  stretches of coast that are in sight, and on the total if it has a tally. So it doesn't read the
-  routes, or the answers apart from that total. Picking out those stretches is only tested.
-- A tally is drawn exactly when `--tally` was given and there are markers on both sides, so it never
-  says all or none. Its total is the number of the key's answers that are "ashore", which is the number
-  of markers on land. Putting it into words on the sheet is only tested.
-
-It's also proved that a puzzle is only refused after eight tries at an island, unless it's medium or
-hard with no fog, that no path is printed until both sheets are saved, and that a run with no `--seed`
-removes nothing and only saves by a call that refuses a name that's taken.
+- Markers lie deep in the folds along eight straight lines: up, down, left, right, and to each of the
+  map's corners. Each line crosses at least 2 shores on the smallest map, 5 on the usual one, and 25
+  on the largest. A line at another angle may cross fewer. Spots are picked by trying those lines, and
+  it's checked on every run that each route ends at the spot that was picked.
+- The puzzle's sheet is drawn without the routes or the answers, apart from a tally's total. It depends
+  only on that total, the options, the ship, the fog, the markers' spots and the stretches of coast
+  that are in sight. Picking out those stretches is only tested. The printed seed and the puzzle's
+  file can still give the answers away, as the end of this page says.
+- A puzzle has a tally exactly when `--tally` was given and there are markers on both sides, so it
+  never says all or none. Its total is the number of markers that are ashore.
+- A puzzle is only refused after eight tries at growing and marking an island, unless it's medium or
+  hard with no fog.
+- The sheets' paths aren't printed until both are saved.
+- A run with no `--seed` never replaces or removes a file.
 
 **Checked on every run,** in exact arithmetic, before anything is saved. It's proved that no puzzle
 skips these checks, and that what passes them has these properties:
 - The coast is one closed curve, made of steps up to 16 long. No two steps share a point unless one
   follows the other, and then it turns by 45 degrees at most.
-- Two of its points that are more than ten steps apart along the shore are at least 60 apart.
+- Two of the coast's points that are more than ten steps apart along the shore are at least 60 apart.
 - The ship is at sea, and each marker is at least 48 from the shore.
 - Each marker has a route from the ship that stays at least 55 from the fog, and never touches the
   coast without crossing it.
-- No two routes cross. The key's dots are at least 34 apart, and at least 28 from any route that
-  doesn't count them. A dot is drawn 42 wide, so two may touch at their rims.
+- No two routes cross between their corners. That they don't cross at a corner is only tested.
+- The key's dots are at least 34 apart, and at least 28 from any route that doesn't count them. A dot
+  is drawn 42 wide, so two may touch at their rims.
 - The coast, the markers and the routes are at least 40 inside the map's frame.
 - The circle that holds the ship's picture is inside the frame, off the coast, and at least 55 from
   the fog.
 - At a level, each of the key's counts is in the level's range.
-- At medium and hard, every way to a marker goes between land and sea at least 2 or 4 times. The proof
-  is of ways that move one unit at a time, across or down the map. They may stray 2 into the fog, so
-  that no gap is too narrow for them.
-- At hard, the straight line from a marker to any point of the frame, or of a square around the ship's
-  picture, runs into the fog. That includes the points between whole numbers.
+- Every way to a marker crosses at least 2 shores at medium, and 4 at hard. The proof is of ways that
+  move one unit at a time, across or down the map. They may stray 2 into the fog, so that no gap is
+  too narrow for them.
+- At hard, every straight line from a marker to the frame, or to a square around the ship's picture,
+  runs into the fog.
 
-**Only tested.** The proofs say nothing of a run that panics or never ends, and apart from what the
-puzzle's sheet depends on and a tally's numbers, they stop short of the SVG.
+**Only tested:**
 - That a puzzle is found at all, and that the fog doesn't hide much more than was asked for.
 - That markers are on land about half the time, on finished puzzles that are crowded or very foggy
   too. That's over all of a puzzle's markers: NOTES.md says how the outermost ones lean.
