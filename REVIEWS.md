@@ -38,3 +38,35 @@ None of these breaks what SPEC.md, README.md or NOTES.md promises, but each coul
    the eight cross at least 5, and on `--seed 761111 --level easy` one crosses 1.
 8. **A refusal can advise what's impossible.** `--seed 938272 --level hard --size 16 --fog 60` says
    "try more --fog" first, though 60 is the most. It does go on to suggest fewer markers or a larger size.
+
+## 2027-01-09, a second review, of 490ce79
+**No bug found.**
+
+What was tried, where the first review hadn't looked:
+- 17,923 runs with seeds drawn from the first million: 15,271 at sizes 12 to 16, 1,435 on small, crowded
+  and foggy maps, 826 at the levels' defaults, and 391 at sizes 45 to 199. None panicked, and none was
+  refused at a level's defaults or above size 44. On every key, routes that part never share a corner
+  again, and the coast is at least 70 from the ship's circle and 114 from the frame.
+- The pixels that Chromium paints, for 40 pairs of sheets at every level and at sizes 12 to 200. Each
+  route crosses as many lines on the puzzle as the key says, up to 211, and meets no fog. The color
+  around each marker on the key agrees with its answer.
+- Both sheets printed to PDF at twelve sizes from 12 to 97. Each is one page of the right size.
+- 300 signals aimed at the moment of saving, and a limit on a file's size. No sheet was cut short, and
+  no puzzle was left without its own key. A signal stops a poster at once.
+- Ways to write an option, such as `--seed=7`, `007`, an option given twice and the largest seed.
+- README.md's poster and its hard sheet of size 40, and hard at `--fog 40`, with 24 to 40 seeds each. All
+  were made. `--seed 1 --level hard --size 200 --markers 26 --fog 60` took 142 seconds and 135 MB.
+
+### For the owner to decide
+These add to the first review's list. None is a bug, but each could hurt a user.
+
+9. **A different size doesn't hide a seed's answers.** Item 1 says that the sheets have to share a size,
+   but nearby sizes grow nearly the same island: compare `--seed 7` with `--seed 7 --size 37`. Over seeds
+   0 to 49, the key at size 35, 37 or 40, scaled to fit, had the right color at all 400 of the default
+   sheet's markers. At size 30 it had 396, and at size 20 it was no help, with 207.
+10. **On the beginners' sheets, a marker far from the middle nearly gives its answer away.** Over seeds 0
+    to 199 at easy, 130 of the 146 markers more than 60 mm from the map's middle were ashore, and all 28
+    beyond 70 mm. With `--size 12 --markers 4`, all 118 beyond 65 mm were at sea. You let the outermost
+    markers' lean stand, but NOTES.md's figures are by letter and much milder, and it has none for a level.
+11. **A wrong folder is only reported once the puzzle is made.** With a plain file for the folder,
+    `--seed 1 --size 100` works for 5 seconds and then exits with 3. A poster at a level can take minutes.
