@@ -1,11 +1,7 @@
 # Notes
 
 ## Open questions about the spec
-What should `--tally` do when every marker is on the same side? "0 of the 4" or "4 of the 4" gives
-every answer away, against rule 6, and the map and the key mustn't change. So for now that puzzle is
-saved with no line, and the run says why. It happens on about one sheet in 8 at easy, and always with
-one marker. A reader who knows that a tally was asked for can still tell that the markers are all on
-one side, though not which. Would you rather have the line anyway, or have such a run refused?
+None.
 
 ## Rules that must always hold
 1. The coast is one closed curve, and it never touches itself.
