@@ -439,3 +439,44 @@ test "--tally is in the help, and takes no value" with scenarios {
     expect run_command("club --tally{each("=4", " 4")}").exit_code == 2
   })
 }
+
+// Every file in the folder, even a hidden one, and what's in it.
+fn club_files() -> Map<Text, List<u8>> {
+  scenarios.main_host().edit_disk(disk => {
+    var files = copy disk.files
+    files.retain((path, _) => path.starts_with("club/"))
+    files
+  })
+}
+
+test "a limit on a file's size, or a full disk, leaves both old sheets and nothing else"
+    with scenarios {
+  is_full = each(false, true)
+  with_tool(() => {
+    expect run_command("club --seed 7 {quick}").exit_code == 0
+    before = club_files()
+    scenarios.main_host().edit_disk(disk => {
+      if is_full { disk.free_bytes = 0 } else { disk.max_file_size = 2000 }
+    })
+
+    result = run_command("club --seed 7 --size 16")
+    expect result.exit_code == 3 and result.stdout == "" and result.stderr.contains("-7.svg")
+    expect club_files() == before
+  })
+}
+
+test "a folder with the key's name leaves the old puzzle" with scenarios {
+  with_tool(() => {
+    write_file("club/key-7.svg/notes.txt", "a folder has the key's name\n")
+    write_file("club/puzzle-7.svg", "an old puzzle\n")
+    before = club_files()
+
+    result = run_command("club --seed 7")
+    expect result.exit_code == 3 and result.stdout == "" and result.stderr.contains("key-7.svg")
+    expect club_files() == before
+
+    result_inside = run_command("club/puzzle-7.svg --seed 1 --size 12 --markers 4")
+    expect result_inside.exit_code == 3 and result_inside.stdout == ""
+    expect result_inside.stderr.contains("isn't a folder")
+  })
+}

@@ -1,0 +1,26 @@
+#!/bin/sh
+# On a real disk, a save that fails leaves both old sheets as they were, and no other file.
+set -eu
+
+# Runs the program on the folder again, after the shell command in $1.
+fails_cleanly() {
+  rm -rf before
+  cp -RP club before
+  code=0
+  (eval "$1"; "$PROGRAM" club --seed 7 --fog 10) 2> error || code=$?
+  [ "$code" = 3 ]
+  grep -q -- '-7.svg' error
+  diff -r before club
+}
+
+"$PROGRAM" club --seed 7 > /dev/null
+fails_cleanly 'ulimit -f 40'
+
+mv club/key-7.svg club/copy.svg
+ln -s copy.svg club/key-7.svg
+fails_cleanly true
+[ -L club/key-7.svg ]
+
+rm club/key-7.svg
+mkdir club/key-7.svg
+fails_cleanly true
