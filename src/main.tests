@@ -91,7 +91,8 @@ test "a puzzle that can't be made is reported, and nothing is saved" with scenar
   })
 }
 
-test "whatever goes wrong, a puzzle is never left without its own key" with scenarios {
+test "whatever goes wrong, a puzzle is never left without its own key, nor lost in silence"
+    with scenarios {
   set_time_limit(120s)
   with_tool(() => {
     for name in ["key", "puzzle"] {
@@ -101,7 +102,14 @@ test "whatever goes wrong, a puzzle is never left without its own key" with scen
     result = simulate(() => run_command("club --seed 1 --size 12 --markers 2 --fog 0"))
 
     if footer("club/puzzle-1.svg") is some(options) { expect footer("club/key-1.svg") == options }
-    if result.exit_code == 3 { expect result.stdout == "" }
+    if result.exit_code == 3 {
+      expect result.stdout == ""
+      for name in ["key", "puzzle"] {
+        expect footer("club/{name}-1.svg") == "1, from an older run"
+          or result.stderr.contains("the old {name} ")
+      }
+    }
+
     if result.exit_code == 0 or result.stdout != "" {
       expect footer("club/puzzle-1.svg") == "1 · size 12 · markers 2 · fog 0"
     }
@@ -166,6 +174,9 @@ fn with_draws(seeds: [Int], scene: fn()) {
 
 const quick = "--size 12 --markers 1 --fog 0"
 
+// What an earlier run may have left of a seed's sheets.
+const old_sheets: List<List<Text>> = [[], ["key"], ["puzzle"], ["key", "puzzle"]]
+
 fn paths_for(seed: Int) -> Text { "club/key-{seed}.svg\nclub/puzzle-{seed}.svg\n" }
 
 test "with no seed, a run that draws an earlier puzzle's seed draws again" with scenarios {
@@ -180,8 +191,7 @@ test "with no seed, a run that draws an earlier puzzle's seed draws again" with 
 
 test "with no seed, a run passes over every seed that has a key or a puzzle" with scenarios {
   set_time_limit(120s)
-  leftovers: List<List<Text>> = [[], ["key"], ["puzzle"], ["key", "puzzle"]]
-  kinds = [each(leftovers), each(leftovers), []]
+  kinds = [each(old_sheets), each(old_sheets), []]
   earlier = List
     .filled_by(3, seed => kinds[seed].map(kind => "club/{kind}-{seed}.svg"))
     .flat_map(paths => copy paths)
@@ -478,5 +488,72 @@ test "a folder with the key's name leaves the old puzzle" with scenarios {
     result_inside = run_command("club/puzzle-7.svg --seed 1 --size 12 --markers 4")
     expect result_inside.exit_code == 3 and result_inside.stdout == ""
     expect result_inside.stderr.contains("isn't a folder")
+  })
+}
+
+// Leaves just these sheets of seed 7 in the folder.
+fn start_with(names: [Text]) {
+  scenarios.main_host()
+    .edit_disk(disk => disk.files.retain((path, _) => not path.starts_with("club/")))
+  for name in names {
+    write_file("club/{name}-7.svg", ">seed 7, from an older run<")
+  }
+}
+
+fn is_old(name: Str) -> Bool { footer("club/{name}-7.svg") == "7, from an older run" }
+
+test "however little room there is, a run saves both sheets or changes nothing" with scenarios {
+  set_time_limit(120s)
+  (names, seed) = (each(old_sheets), each("--seed 7", ""))
+  with_draws([8], () => {
+    for room in 0..1_000_000 by 2000 {
+      start_with(names)
+      before = club_files()
+      scenarios.main_host().edit_disk(disk => { disk.free_bytes = room })
+
+      result = run_command("club {seed} {quick}")
+      scenarios.main_host().edit_disk(disk => { disk.free_bytes = 1_000_000 })
+      if result.exit_code == 0 {
+        expect result.stdout.lines().count(path => saved(path).ends_with("</svg>\n")) == 2
+        return
+      }
+
+      expect result.exit_code == 3 and club_files() == before
+    }
+
+    panic("a megabyte should be enough")
+  })
+}
+
+test "whichever call to the disk fails, the message names just the old sheets that were lost"
+    with scenarios {
+  set_time_limit(120s)
+  names = each(old_sheets)
+  with_tool(() => {
+    for call in 0..1000 {
+      start_with(names)
+      scenarios.main_host().edit_disk(disk => { disk.failing_calls = [call] })
+
+      result = run_command("club --seed 7 {quick}")
+      if scenarios.main_host().edit_disk(disk => not disk.failing_calls.is_empty()) {
+        expect result.exit_code == 0 and call > 0
+        return
+      }
+
+      if is_old("puzzle") {
+        expect if names.has("key") { is_old("key") } else { read_file("club/key-7.svg") is none }
+      } else if footer("club/puzzle-7.svg") is some(options) {
+        expect footer("club/key-7.svg") == options
+      }
+
+      if result.exit_code == 0 { continue }
+      expect result.exit_code == 3
+      for name in ["key", "puzzle"] {
+        expect result.stderr.contains("the old {name} was lost")
+          == (names.has(name) and not is_old(name))
+      }
+    }
+
+    panic("a save shouldn't take a thousand calls")
   })
 }

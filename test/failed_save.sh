@@ -24,3 +24,13 @@ fails_cleanly true
 rm club/key-7.svg
 mkdir club/key-7.svg
 fails_cleanly true
+
+# A run that can't print its paths fails too, but only once it has replaced the old sheets.
+rmdir club/key-7.svg
+if [ -c /dev/full ]; then
+  code=0
+  "$PROGRAM" club --seed 7 --fog 10 > /dev/full 2> error || code=$?
+  [ "$code" = 101 ]
+  grep -q 'in place of any old ones' error
+  grep -q 'fog 10<' club/puzzle-7.svg
+fi
