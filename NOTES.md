@@ -20,10 +20,12 @@ None.
 13. At hard, every straight line from a marker to the frame or the ship runs into fog.
 14. The number in a tally is the number of markers that the key says are ashore.
 15. `--tally` changes nothing in the map, the key, the line of options, the page's size or the files'
-    names. Without it, a run's files and messages are as they were before the option was added, apart
-    from the help and the hints for a mistyped option.
+    names. Without it, a run's files and messages have no trace of it, apart from the help and the
+    hints for a mistyped option.
+16. A puzzle is never left without its own key, and a run that reports a failure never loses an old
+    sheet without saying so.
 
-The first ten hold at every level too, and all of them hold with `--tally`.
+They all hold at every level, and with `--tally`.
 
 ## Other rules
 - The known spot is a ship, which is always in the open sea.
@@ -65,8 +67,12 @@ The first ten hold at every level too, and all of them hold with `--tally`.
   the boxes', and overlaps nothing. With 13 markers or more, the boxes move up 2 mm on the usual page
   to make room for it.
 - A run only looks at and touches its own two names, so one seed can have sheets at every level.
-- A run saves the key first, and one with `--seed` removes that seed's old puzzle before that, so a
-  failure never leaves a puzzle without its own key. Runs that share a folder take turns to save.
+- A run writes both sheets in full under hidden names, so the disk needs room for the old pair and the
+  new. Only then does one with `--seed` remove the old puzzle. The key gets its name next, and the
+  puzzle last. A kill can leave a key alone, or a hidden file. Runs that share a folder take turns.
+- A link with the key's name stops a save. A link or an empty folder with the puzzle's name is replaced.
+- A run with `--seed` that can't print its paths says that the sheets were replaced, unless its reader
+  has just gone, as with `| true`. Then it ends quietly with 141.
 - A drawn seed is below a million at first, and the range grows by one with each seed that's taken, so
   no folder is too full. Anything with a sheet's name takes its seed, even a folder or a broken link.
   If another run takes the seed while the puzzle is being made, a new puzzle is made.

@@ -26,6 +26,9 @@ saved, it prints their paths, the key's first. Open them in a browser to print t
 A run with `--seed` replaces that seed's files. Without it, a run draws a seed for which the folder has
 neither a key nor a puzzle, even while other runs are saving there.
 
+A full disk, a limit on a file's size, or a link or folder with the key's name leaves both old sheets
+as they were, and no other file. If some other failure costs an old sheet, the message says which.
+
 Up to size 36 the page is 210 by 273 mm, and a smaller island is enlarged to fill its frame. From
 there up a channel is about 5 mm wide, so a larger island gets a larger page. To print a poster at its
 true size, save it from the browser as a PDF. On smaller paper it's shrunk to fit, gaps and all.
@@ -156,6 +159,8 @@ skips these checks, and that what passes them has these properties:
   free seed, alone or beside other runs.
 - That a failing disk, a kill, a power cut or two runs at once never leave a puzzle without its own
   key.
+- That a save with too little room, or with the key's name blocked, changes nothing, and that any other
+  failure names the old sheets that it lost.
 
 The puzzle is meant for paper. Anyone who has the program can make the key from the printed seed, and
 the order of the points in the puzzle's file shows which side of each shore is land.

@@ -1,5 +1,7 @@
 import cli
+import file_changes { PendingFile }
 import io
+import system { Disk, Stdout }
 import ./fog { FogPercent }
 import ./growth { MapSize }
 import ./levels { Level }
@@ -30,23 +32,32 @@ claim before Console.print(_) {
   }
 }
 
-claim never uses Stdout except [Console.print, cli.read, cli.report]
+claim never uses Stdout except [Console.print, Stdout.flush, cli.read, cli.report]
 
 spec fn was_saved(sheet: Str) -> Bool {
-  (any io.save(_, data) returned _ { data == sheet.bytes })
-    or (any io.save_new(_, data) returned _ { data == sheet.bytes })
+  any Disk.write_at(file, at, data) returned :done {
+    at == 0
+      and data == sheet.bytes
+      and any PendingFile.commit(draft) returned _ { draft.file == file }
+  }
 }
 
 // A run with no seed never replaces or removes a file.
-claim before io.save(_, _) { was_given_a_seed() }
+claim before file_changes.with_uncommitted_file_in(_, _, options) {
+  options.overwrite == :nothing or was_given_a_seed()
+}
+
 claim before io.remove(_) { was_given_a_seed() }
 
 claim never uses files except [
   files.read,
   io.make_folders,
   io.lock,
-  io.save_new,
-  io.save,
+  io.Folder.open_to_edit,
+  file_changes.with_uncommitted_file_in,
+  Disk.write_at,
+  Disk.sync,
+  PendingFile.commit,
   io.remove,
 ]
 
@@ -74,9 +85,13 @@ fn label(recipe: Recipe) -> Text {
   if recipe.level is some(level) { "{recipe.seed}-{level.name}" } else { "{recipe.seed}" }
 }
 
-fn key_path(folder: Path, recipe: Recipe) -> Path { "{folder}/key-{label(recipe)}.svg" }
+fn key_name(recipe: Recipe) -> Text { "key-{label(recipe)}.svg" }
 
-fn puzzle_path(folder: Path, recipe: Recipe) -> Path { "{folder}/puzzle-{label(recipe)}.svg" }
+fn puzzle_name(recipe: Recipe) -> Text { "puzzle-{label(recipe)}.svg" }
+
+fn key_path(folder: Path, recipe: Recipe) -> Path { "{folder}/{key_name(recipe)}" }
+
+fn puzzle_path(folder: Path, recipe: Recipe) -> Path { "{folder}/{puzzle_name(recipe)}" }
 
 // Runs take turns to save, or one's puzzle could end up beside another's key.
 fn take_turn(folder: Path) -> io.Lock {
@@ -84,13 +99,56 @@ fn take_turn(folder: Path) -> io.Lock {
   io.lock("{folder}/")
 }
 
+// Writes a whole sheet to the disk under a hidden name. It's dropped unless `finish` commits it.
+fn with_draft(
+  folder: Path,
+  name: Str,
+  sheet: Str,
+  overwrite: system.Overwrite,
+  finish: fn(PendingFile) fails io.Error,
+) {
+  opened = io.Folder.open_to_edit(folder)
+  options = file_changes.SaveOptions { mode: 0o666, overwrite }
+  file_changes.with_uncommitted_file_in(opened, name, options, draft => {
+    if Disk.write_at(draft.file, 0, sheet) is :failed(reason) { fail opened.error(name, reason) }
+    if Disk.sync(draft.file, true) is :failed(reason) { fail opened.error(name, reason) }
+    finish(draft)
+  })
+}
+
+// `losses` is what to add to the message, which is nothing if the old sheets are still there.
+type FailedSave { cause: io.Error, losses: Text }
+
 fn save_replacing(folder: Path, made: Puzzle, wants_tally: Bool) {
   _lock = take_turn(folder)
+  (key, question) = (key_path(folder, made.recipe), puzzle_path(folder, made.recipe))
+  (old_key, old_question) = (io.stat_no_follow(key), io.stat_no_follow(question))
 
-  // An older puzzle for this seed may have had other options, so it can't stay beside the new key.
-  io.remove(puzzle_path(folder, made.recipe))
-  io.save(key_path(folder, made.recipe), sheets.key_sheet(made))
-  io.save(puzzle_path(folder, made.recipe), sheets.puzzle_sheet(made, wants_tally))
+  with_draft(folder, key_name(made.recipe), sheets.key_sheet(made), :writable, key_draft => {
+    // No draft can be made for a name that an empty folder or a pipe has, and those aren't sheets.
+    if old_question is some(found) and found.kind is not :file | :link { io.remove(question) }
+
+    sheet = sheets.puzzle_sheet(made, wants_tally)
+    with_draft(folder, puzzle_name(made.recipe), sheet, :anything, puzzle_draft => {
+      // An older puzzle for this seed may have had other options, so it can't stay beside the new
+      // key.
+      io.remove(question)
+      key_draft.commit()
+      puzzle_draft.commit()
+    })
+  }) catch cause {
+    fail FailedSave {
+      cause,
+      losses: loss("puzzle", question, old_question) + loss("key", key, old_key),
+    }
+  }
+}
+
+// A call that fails may still have done its work, so this looks at what has the name now.
+fn loss(kind: Str, path: Path, before: io.Stat?) -> Text {
+  if before is none { return "" }
+  now = io.stat_no_follow(path) catch _ { return ", and the old {kind} may be lost" }
+  if now == before { "" } else { ", and the old {kind} was lost" }
 }
 
 // Saves nothing and returns false if another run took the seed while this puzzle was being made.
@@ -98,8 +156,14 @@ fn save_if_free(folder: Path, made: Puzzle, wants_tally: Bool) -> Bool {
   _lock = take_turn(folder)
   if is_taken(folder, made.recipe) { return false }
 
-  io.save_new(key_path(folder, made.recipe), sheets.key_sheet(made))
-  io.save_new(puzzle_path(folder, made.recipe), sheets.puzzle_sheet(made, wants_tally))
+  with_draft(folder, key_name(made.recipe), sheets.key_sheet(made), :nothing, key_draft => {
+    sheet = sheets.puzzle_sheet(made, wants_tally)
+    with_draft(folder, puzzle_name(made.recipe), sheet, :nothing, puzzle_draft => {
+      key_draft.commit()
+      puzzle_draft.commit()
+    })
+  })
+
   true
 }
 
@@ -143,11 +207,19 @@ fn main() -> u8 {
     return match e {
       puzzle.Problem(problem) => io.report(1, refusal(problem, options.level))
       io.Error(reason) => io.report(3, "ashore: {reason}")
+      FailedSave(failed) =>
+        io.report(3, "ashore: {failed.cause}{system.unquoted_line(failed.losses)}")
     }
   }
 
   Console.print("{key_path(folder, made.recipe)}")
   Console.print("{puzzle_path(folder, made.recipe)}")
+
+  // Output that's lost fails the run, though it's too late to keep the old sheets.
+  if options.seed is not none and Stdout.flush() is :failed(_) {
+    io.print_error("ashore: both sheets were saved, in place of any old ones")
+  }
+
   if options.tally and sheets.tally_of(made) is none {
     io.print_error(
       "ashore: the tally is left out, since it would give every answer away, so try another --seed or more --markers"

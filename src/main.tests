@@ -557,3 +557,26 @@ test "whichever call to the disk fails, the message names just the old sheets th
     panic("a save shouldn't take a thousand calls")
   })
 }
+
+test "if the disk stops answering, the message warns of every old sheet that may be gone"
+    with scenarios {
+  set_time_limit(120s)
+  with_tool(() => {
+    var has_warned = false
+    for call in 0..1000 {
+      start_with(["key", "puzzle"])
+      scenarios.main_host().edit_disk(disk => { disk.failing_calls = [call] + List.filled(99, 0) })
+
+      result = run_command("club --seed 7 {quick}")
+      scenarios.main_host().edit_disk(disk => { disk.failing_calls = [] })
+      if result.exit_code == 0 { break }
+
+      has_warned = has_warned or result.stderr.contains("the old puzzle may be lost")
+      for name in ["key", "puzzle"] {
+        expect is_old(name) or result.stderr.contains("the old {name} ")
+      }
+    }
+
+    expect has_warned
+  })
+}

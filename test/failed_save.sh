@@ -34,3 +34,12 @@ if [ -c /dev/full ]; then
   grep -q 'in place of any old ones' error
   grep -q 'fog 10<' club/puzzle-7.svg
 fi
+
+# A link, an empty folder or a pipe with the puzzle's name doesn't make a save fail.
+for make in 'ln -s copy.svg' mkdir mkfifo; do
+  rm club/puzzle-7.svg
+  $make club/puzzle-7.svg
+  "$PROGRAM" club --seed 7 --size 12 > /dev/null
+  grep -q 'size 12' club/puzzle-7.svg
+  cmp before/copy.svg club/copy.svg
+done
