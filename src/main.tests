@@ -580,3 +580,18 @@ test "if the disk stops answering, the message warns of every old sheet that may
     expect has_warned
   })
 }
+
+test "a warm-up's key doesn't have the island of the main puzzle with the same seed"
+    with scenarios {
+  set_time_limit(120s)
+  options = each("--fog 0", "--markers 4")
+  with_tool(() => {
+    expect run_command("club --seed 7 --size 36 --markers 8 --fog 30")
+      == CommandResult { stdout: paths_for(7) }
+    expect run_command("warm-up --seed 7 {options}")
+      == CommandResult { stdout: "warm-up/key-7.svg\nwarm-up/puzzle-7.svg\n" }
+
+    island = reader.lines(saved("club/key-7.svg"), "coast")[0]
+    expect not reader.lines(saved("warm-up/key-7.svg"), "coast")[0].has(island[0])
+  })
+}
