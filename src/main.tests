@@ -1,4 +1,6 @@
 // These tests run the real main on a simulated machine.
+import codec
+import sha256
 import tasks
 import server/scenarios { CommandResult, read_file, run_command, start_command, write_file }
 import ./reader
@@ -593,5 +595,24 @@ test "a warm-up's key doesn't have the island of the main puzzle with the same s
 
     island = reader.lines(saved("club/key-7.svg"), "coast")[0]
     expect not reader.lines(saved("warm-up/key-7.svg"), "coast")[0].has(island[0])
+  })
+}
+
+// A club makes a lost key again from the printed seed and options.
+test "at a level's defaults or the usual ones, typed or not, both sheets never change"
+    with scenarios {
+  set_time_limit(120s)
+  (level, defaults, digest) = each(
+    ("", "--size 36 --markers 8 --fog 30", "eda5ff364a3d6490"),
+    ("--level easy", "--size 20 --markers 4 --fog 15", "6aa4723ef43784c6"),
+    ("--level medium", "--size 36 --markers 8 --fog 35", "f41ce8c04dd10b87"),
+    ("--level hard", "--size 36 --markers 6 --fog 50", "fe78a034c06c229f"),
+  )
+
+  typed = each("", defaults)
+  with_tool(() => {
+    paths = run_command("club --seed 7 --tally {level} {typed}").stdout
+    both = paths.lines().map(path => saved(path)).join("")
+    expect codec.hex(sha256.sha256(both)[..8]) == digest
   })
 }

@@ -358,7 +358,7 @@ pub fn make(recipe: Recipe) -> Puzzle {
 
   var furthest = Problem.no_coast
   for number in 1..=max_attempts {
-    var rng = random.stream(recipe.seed, first_stream(recipe.level) + number)
+    var rng = random.stream(recipe.seed, first_stream(recipe) + number)
     return attempt(recipe, edit rng) catch problem {
       furthest = further(furthest, problem)
       continue
@@ -374,8 +374,14 @@ fn lacks_fog(recipe: Recipe) -> Bool {
 }
 
 // Each level has streams of its own, so that one group's island is no help with another's.
-fn first_stream(level: Level?) -> Int {
-  if level is some(chosen) { 1000 * (Int(chosen) + 1) } else { 0 }
+fn first_stream(recipe: Recipe) -> Int {
+  if recipe.level is some(level) { 1000 * (Int(level) + 1) } else { 0 }
+}
+
+// No try at one recipe shares its random numbers with any try at another that has the same seed.
+pub proof fn recipes_share_no_stream(a: Recipe, b: Recipe) {
+  require a.seed == b.seed, a != b
+  claim (first_stream(a) - first_stream(b)).abs() >= max_attempts
 }
 
 fn attempt(recipe: Recipe, edit rng: random.Rng) -> Puzzle {

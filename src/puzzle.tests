@@ -98,7 +98,8 @@ test "a count that's outside the level's range is refused" {
 }
 
 test "no two levels share a stream of random numbers, with each other or with no level" {
-  firsts = (Level.all.map(level => first_stream(level)) + [first_stream(none)]).sorted()
+  recipes = Level.all.map(level => Recipe { ..plain, level }) + [plain]
+  firsts = recipes.map(recipe => first_stream(recipe)).sorted()
   expect every i in 1..firsts.size { firsts[i - 1] + max_attempts <= firsts[i] }
 }
 
@@ -130,4 +131,32 @@ test "a crowded map at a level still has room for its letters" {
   set_time_limit(120s)
   made = make(Recipe { seed: 0, size: 20, markers: 20, fog: 15, level: :easy })
   expect made.markers.map(marker => marker.spot.y).is_sorted()
+}
+
+// The number of a puzzle's markers that another's key gives the right color, if it's scaled to fit.
+fn spoiled(asked: Puzzle, key: Puzzle) -> Int {
+  (from, to) = (growth.map_width(asked.recipe.size), growth.map_width(key.recipe.size))
+  asked.markers.count(marker => {
+    spot = Point { x: marker.spot.x * to / from, y: marker.spot.y * to / from }
+    sides.is_land(key.shore, spot) == marker.is_ashore
+  })
+}
+
+test "a key gets about half of the answers to a puzzle that differs in any one option" {
+  set_time_limit(120s)
+  first = each(
+    Recipe { seed: 0, size: 20, markers: 4, fog: 15, level: :easy },
+    Recipe { seed: 0, size: 18, markers: 4, fog: 5 },
+  )
+
+  puzzles = List.filled_by(20, seed => make(Recipe { ..first, seed }))
+  for other in [
+    Recipe { ..first, size: first.size + 1 },
+    Recipe { ..first, markers: first.markers - 1 },
+    Recipe { ..first, fog: first.fog - 1 },
+    Recipe { ..first, level: if first.level is none { :easy } else { none } },
+  ] {
+    right = puzzles.sum(asked => spoiled(asked, make(Recipe { ..other, seed: asked.recipe.seed })))
+    expect 24 <= right <= 56  // of 80
+  }
 }
