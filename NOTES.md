@@ -24,6 +24,7 @@ None.
     hints for a mistyped option.
 16. A puzzle is never left without its own key, and a run that reports a failure never loses an old
     sheet without saying so.
+17. A key is no help with a puzzle of another level, size, number of markers or fog.
 
 They all hold at every level, and with `--tally`.
 
@@ -41,7 +42,7 @@ They all hold at every level, and with `--tally`.
   fit with most markers on one side are refused.
 - Land and sea are equally likely over all the markers, but the outermost spots that are deep enough
   tend to be on one side. So with no level, the first and last letters are ashore about 60% of the
-  time on the usual map, nearly 75% with 26 markers, and under a third of the time at size 12.
+  time on the usual map, about 70% with 26 markers, and under a third of the time at size 12.
 - At a level, the coins are tossed letter by letter, so no letter leans to either side. Each letter
   keeps to its own band of the map, so a few fewer markers fit than with no level.
 - Markers are lettered from the top of the map down. Each has several shores between it and the map's
@@ -61,7 +62,6 @@ They all hold at every level, and with `--tally`.
 - At every level the fog comes in ragged banks over the coast, and not as a fence in the open sea.
 - The puzzle leaves out a step of the coast that has both ends under the fog. At a level, no such step
   lies across a gap between two puffs, where a way could cross it unseen.
-- A seed grows a different island at each level, and without one.
 - Both sheets print the seed and the options. A level is beside the title, and ends the options.
 - A tally is centered between the answer boxes and the line of options, in words at least as large as
   the boxes', and overlaps nothing. With 13 markers or more, the boxes move up 2 mm on the usual page

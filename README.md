@@ -26,6 +26,12 @@ saved, it prints their paths, the key's first. Open them in a browser to print t
 A run with `--seed` replaces that seed's files. Without it, a run draws a seed for which the folder has
 neither a key nor a puzzle, even while other runs are saving there.
 
+A seed grows an unrelated island for each level, size, number of markers and fog, so a warm-up's key is
+no help with the main puzzle. Earlier versions grew one island for several. Where size, markers and fog
+all have their defaults, for a level or for none, typed or not, the sheets are what they always were.
+**Any other sheet from an earlier version has changed, along with its tally, and its key can't be made
+again,** so keep that key. Running its seed again in the same folder replaces it.
+
 A full disk, a limit on a file's size, or a link or folder with the key's name leaves both old sheets
 as they were, and no other file. If some other failure costs an old sheet, the message says which.
 
@@ -55,8 +61,7 @@ fog. The last three columns are defaults, which `--size`, `--markers` and `--fog
     out/ashore club --seed 7 --level hard --size 40 --markers 3 --fog 55
 
 The files are `key-SEED-LEVEL.svg` and `puzzle-SEED-LEVEL.svg`, and both show the level. A run only
-touches its own two names, so one folder can hold every group's sheets. A seed grows a different island
-at each level, so one group's sheets are no help with another's.
+touches its own two names, so one folder can hold every group's sheets.
 
 At a level's defaults a puzzle takes a second or two. If no puzzle that meets the level is found, the
 run exits with 1, says what to change, and saves and removes nothing. Medium and hard can't be met
@@ -104,6 +109,8 @@ Distances are in map units, of which 100 are about 5 mm, or more below size 36. 
   file can still give the answers away, as the end of this page says.
 - A puzzle has a tally exactly when `--tally` was given and there are markers on both sides, so it
   never says all or none. Its total is the number of markers that are ashore.
+- With one seed, runs that differ in level, size, markers or fog are given different streams of random
+  numbers. That their islands are then unrelated is only tested.
 - A puzzle is only refused after eight tries at growing and marking an island, unless it's medium or
   hard with no fog.
 - The sheets' paths aren't printed until both are saved.
@@ -151,7 +158,9 @@ skips these checks, and that what passes them has these properties:
 - That a tally's line is centered, large enough and clear of its neighbors with 2 to 26 markers, and
   that `--tally` leaves the key and the rest of the puzzle as they were, apart from moving four rows of
   boxes up.
-- That a few sample seeds still make the same puzzles and keys as in earlier versions.
+- That a key has the right color at about half of the markers of a puzzle that differs in one option.
+- That a few sample seeds go on making the same puzzles and keys. With the defaults, at each level and
+  with none, they're those of earlier versions.
 - That no word or letter is smaller than on the default sheet.
 - That each sheet asks a browser for paper of its own size. Printing was only tried by hand, to PDF in
   Chromium.

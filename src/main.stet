@@ -71,12 +71,12 @@ claim before sheets.puzzle_sheet(_, wants_tally) {
 }
 
 fn Options.recipe(self, seed: Seed) -> Recipe {
+  usual = Recipe.usual(seed, @level)
   Recipe {
-    seed,
-    size: @size else @level?.size else 36,
-    markers: @markers else @level?.markers else 8,
-    fog: @fog else @level?.fog else 30,
-    level: @level,
+    ..usual,
+    size: @size else usual.size,
+    markers: @markers else usual.markers,
+    fog: @fog else usual.fog,
   }
 }
 

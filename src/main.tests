@@ -383,7 +383,7 @@ test "--tally says how many markers the key has ashore, with a level or without"
     ("club --seed 7 --level easy --tally", "7-easy", 3, "4 markers are"),
     ("--tally club --seed 3 --level easy", "3-easy", 1, "4 markers is"),
     ("club --tally --seed 7 --level hard", "7-hard", 3, "6 markers are"),
-    ("club --seed 5 --markers 26 --tally", "5", 11, "26 markers are"),
+    ("club --seed 5 --markers 26 --tally", "5", 12, "26 markers are"),
   )
 
   (key, question) = ("club/key-{name}.svg", "club/puzzle-{name}.svg")
@@ -399,7 +399,7 @@ test "a run without --tally makes the same key, and the same puzzle less that li
   with_tool(() => {
     expect run_command("{command} --tally") == CommandResult { stdout: paths_for(2) }
     (key, question) = (saved("club/key-2.svg"), saved("club/puzzle-2.svg"))
-    expect reader.tally(question) == "Check your answers: 2 of the 5 markers are ashore."
+    expect reader.tally(question) == "Check your answers: 1 of the 5 markers is ashore."
 
     expect run_command(command) == CommandResult { stdout: paths_for(2) }
     expect saved("club/key-2.svg") == key
@@ -413,12 +413,12 @@ test "with no seed, the tally is that of the seed that was drawn" with scenarios
     expect run_command("club --size 12 --markers 5 --fog 10 --tally")
       == CommandResult { stdout: paths_for(2) }
     expect reader.tally(saved("club/puzzle-2.svg"))
-      == "Check your answers: 2 of the 5 markers are ashore."
+      == "Check your answers: 1 of the 5 markers is ashore."
   })
 }
 
 test "a tally that would give every answer away is left out, and the run says so" with scenarios {
-  (seed, markers) = each((1, 1), (9, 3), (25, 3))
+  (seed, markers) = each((1, 1), (1, 3), (11, 3))
   options = "--seed {seed} --size 12 --markers {markers} --fog 0"
   with_tool(() => {
     result = run_command("club {options} --tally")

@@ -32,6 +32,17 @@ pub data Recipe {
   level: Level? = none,
 }
 
+// The defaults at a level, or with none.
+pub fn Recipe.usual(seed: Seed, level: Level?) -> Recipe {
+  Recipe {
+    seed,
+    size: level?.size else 36,
+    markers: level?.markers else 8,
+    fog: level?.fog else 30,
+    level,
+  }
+}
+
 // These are in the order that they can arise.
 pub table Problem | message: LogLine {
   no_fog          | "with no fog, any marker can be reached along a channel, so try more --fog"
@@ -353,6 +364,9 @@ spec fn has_deep_markers(made: Puzzle) -> Bool {
 pub fn make(recipe: Recipe) -> Puzzle {
   claim if succeeds { follows(result, recipe) and has_deep_markers(result) }
   claim if fails { attempt.calls.size == 8 or lacks_fog(recipe) }
+  claim before random.stream(seed, index) {
+    seed == recipe.seed and 0 < index - first_stream(recipe) <= max_attempts
+  }
 
   if lacks_fog(recipe) { fail Problem.no_fog }
 
@@ -373,9 +387,13 @@ fn lacks_fog(recipe: Recipe) -> Bool {
   recipe.fog == 0 and recipe.level is some(level) and level.fewest >= 2
 }
 
-// Each level has streams of its own, so that one group's island is no help with another's.
+// Each level, size, number of markers and fog has streams of its own, so that one sheet's key is no
+// help with another. The usual options add nothing, so that their printed seeds still make their
+// keys.
 fn first_stream(recipe: Recipe) -> Int {
-  if recipe.level is some(level) { 1000 * (Int(level) + 1) } else { 0 }
+  for_level = if recipe.level is some(level) { 1000 * (Int(level) + 1) } else { 0 }
+  if recipe == Recipe.usual(recipe.seed, recipe.level) { return for_level }
+  for_level + 10_000 * (recipe.fog + 100 * recipe.markers + 10_000 * recipe.size)
 }
 
 // No try at one recipe shares its random numbers with any try at another that has the same seed.

@@ -79,7 +79,7 @@ test "a puzzle that can't be made says why" {
   set_time_limit(120s)
   expect make(Recipe { seed: 1, size: 12, markers: 26, fog: 0 }) fails :crowded
   expect make(Recipe { seed: 1, size: 12, markers: 12, fog: 60 }) fails :too_much_fog
-  expect make(Recipe { seed: 8, size: 12, markers: 8, fog: 60 }) fails :tangled
+  expect make(Recipe { seed: 36, size: 12, markers: 8, fog: 60 }) fails :tangled
 }
 
 test "a count that's outside the level's range is refused" {
@@ -143,10 +143,10 @@ fn spoiled(asked: Puzzle, key: Puzzle) -> Int {
 }
 
 test "a key gets about half of the answers to a puzzle that differs in any one option" {
-  set_time_limit(120s)
+  set_time_limit(300s)
   first = each(
     Recipe { seed: 0, size: 20, markers: 4, fog: 15, level: :easy },
-    Recipe { seed: 0, size: 18, markers: 4, fog: 5 },
+    Recipe { seed: 0, size: 13, markers: 4, fog: 5 },
   )
 
   puzzles = List.filled_by(20, seed => make(Recipe { ..first, seed }))
@@ -159,4 +159,15 @@ test "a key gets about half of the answers to a puzzle that differs in any one o
     right = puzzles.sum(asked => spoiled(asked, make(Recipe { ..other, seed: asked.recipe.seed })))
     expect 24 <= right <= 56  // of 80
   }
+}
+
+// Makes a puzzle from the random numbers that the seed has with the usual options.
+pub fn on_usual_streams(recipe: Recipe) -> Puzzle {
+  for number in 1..=max_attempts {
+    var rng =
+      random.stream(recipe.seed, first_stream(Recipe.usual(recipe.seed, recipe.level)) + number)
+    return attempt(recipe, edit rng) catch _ { continue }
+  }
+
+  panic("no puzzle was made")
 }

@@ -80,7 +80,7 @@ test "the key's counts and dots are its routes' crossings, and are odd for the l
   expect not is_dot_used.has(false)
 }
 
-// The fog or the markers leave little room for these keys' routes.
+// The fog or the markers leave little room for these keys' routes, on the usual options' streams.
 const cramped = [
   Recipe { ..usual, seed: 176 },
   Recipe { ..usual, seed: 64, size: 12 },
@@ -89,7 +89,10 @@ const cramped = [
 
 test "the dots that a route touches add up to its count, and none covers another" {
   set_time_limit(120s)
-  key = both_sheets(each(cramped[..] + recipes[..])).1
+  recipe = each(cramped[..] + recipes[..])
+  key = key_sheet(
+    if cramped.has(recipe) { puzzle.on_usual_streams(recipe) } else { puzzle.make(recipe) }
+  )
   picture = viewer.map_of(key)
   dots = picture.part("crossings")
   pen = dots[0].number("stroke-width") / 2.0
@@ -362,11 +365,11 @@ test "the frame, the ship and the markers are drawn at the sizes that were check
 test "a seed and its options go on making the same map, routes and answers" {
   set_time_limit(120s)
   (recipe, digest) = each(
-    (Recipe { seed: 2, size: 12, markers: 4, fog: 30 }, "4abc88df8f78a89b"),
+    (Recipe { seed: 2, size: 12, markers: 4, fog: 30 }, "6756cba39d5dc6df"),
     (usual, "a7083dbc6cbf0d89"),
     (easy, "3742f92a2acba0d0"),
-    (medium, "07c60b6d08faa602"),
-    (hard, "57b8327e1b27b7b5"),
+    (medium, "ae8431b504c33413"),
+    (hard, "d21f72fa780e341d"),
   )
 
   (question, key) = both_sheets(recipe)
