@@ -616,3 +616,12 @@ test "at a level's defaults or the usual ones, typed or not, both sheets never c
     expect codec.hex(sha256.sha256(both)[..8]) == digest
   })
 }
+
+test "a plain file for the folder is reported before a refusal, or a poster's work" with scenarios {
+  with_tool(() => {
+    expect run_command("taken --seed 3 --level hard --fog 0")
+      == CommandResult { exit_code: 3, stderr: "ashore: \"taken\": it isn't a folder\n" }
+    expect run_command("taken/posters --seed 1 --level hard --size 200 --markers 26 --fog 20")
+      == CommandResult { exit_code: 3, stderr: "ashore: \"taken/posters\": it isn't a folder\n" }
+  })
+}
