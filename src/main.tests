@@ -625,3 +625,34 @@ test "a plain file for the folder is reported before a refusal, or a poster's wo
       == CommandResult { exit_code: 3, stderr: "ashore: \"taken/posters\": it isn't a folder\n" }
   })
 }
+
+test "a wrong option comes first, then a file in the folder's way, and a refusal creates nothing"
+    with scenarios {
+  (folder, is_blocked) = each(
+    ("taken", true),
+    ("taken/", true),
+    ("taken/a/b", true),
+    ("club/notes.txt", true),
+    ("./club/notes.txt/a", true),
+    ("club", false),
+    ("club/a/b", false),
+    ("new", false),
+  )
+
+  command = "{folder} {each("--seed 3", "")} --level medium --fog 0"
+  with_tool(() => {
+    write_file("club/notes.txt", "a plain file\n")
+    changes = scenarios.main_host().edit_disk(disk => disk.changes_tried)
+    expect run_command("{command} --size 11").exit_code == 2
+
+    result = run_command(command)
+    if is_blocked {
+      expect result
+        == CommandResult { exit_code: 3, stderr: "ashore: \"{folder}\": it isn't a folder\n" }
+    } else {
+      expect result.exit_code == 1
+    }
+
+    expect scenarios.main_host().edit_disk(disk => disk.changes_tried) == changes
+  })
+}
