@@ -70,6 +70,8 @@ They all hold at every level, and with `--tally`.
 - A run writes both sheets in full under hidden names, so the disk needs room for the old pair and the
   new. Only then does one with `--seed` remove the old puzzle. The key gets its name next, and the
   puzzle last. A kill can leave a key alone, or a hidden file. Runs that share a folder take turns.
+- A wrong option is reported first, then a file in the folder's way, then a refusal, and then any other
+  trouble with the folder. A refused run creates nothing, not even the folder.
 - A link with the key's name stops a save. A link or an empty folder with the puzzle's name is replaced.
 - A run with `--seed` that can't print its paths says that the sheets were replaced, unless its reader
   has just gone, as with `| true`. Then it ends quietly with 141.

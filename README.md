@@ -40,7 +40,8 @@ there up a channel is about 5 mm wide, so a larger island gets a larger page. To
 true size, save it from the browser as a PDF. On smaller paper it's shrunk to fit, gaps and all.
 
 The default takes under a second, and the largest about half a minute. The exit code is 1 if the
-markers, the fog or the routes don't fit, 2 for a wrong option, and 3 if a file can't be saved.
+markers, the fog or the routes don't fit, 2 for a wrong option, and 3 if a file can't be saved. If the
+folder, or a name on the way to it, is a plain file, that's reported as soon as the options are read.
 
 ## Levels
 Without a level, a marker may be at the end of an open channel, or 45 shores along the key's route.

@@ -181,8 +181,20 @@ fn draw_free_seed(folder: Path, options: Options) -> Seed {
   }
 }
 
+// Returns true if the folder, or a name on the way to it, is a file. Any other trouble with the
+// folder is left for the save to report.
+fn is_blocked_by_file(folder: Path) -> Bool {
+  _ = io.Folder.open_to_read(folder) catch e { return e.reason is :not_folder }
+  false
+}
+
 // Returns the puzzle that it saved.
 fn make_and_save(folder: Path, options: Options) -> Puzzle {
+  // A poster takes minutes, so the folder is looked at first.
+  claim before puzzle.make(_) { is_blocked_by_file returned false }
+
+  if is_blocked_by_file(folder) { fail io.error(folder, :not_folder) }
+
   if options.seed is some(seed) {
     made = puzzle.make(options.recipe(seed))
     save_replacing(folder, made, options.tally)
