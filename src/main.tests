@@ -656,3 +656,18 @@ test "a wrong option comes first, then a file in the folder's way, and a refusal
     expect scenarios.main_host().edit_disk(disk => disk.changes_tried) == changes
   })
 }
+
+test "advice leaves out what's already at its limit" with scenarios {
+  set_time_limit(120s)
+  (options, code, advice) = each(
+    ("--seed 42599 --level hard --size 12 --fog 60", 1, "fewer markers or a larger --size"),
+    ("--seed 1 --level hard --size 12 --markers 1 --fog 1", 1, "more --fog or a larger --size"),
+    ("--seed 1 --markers 1 --tally", 0, "more --markers"),
+  )
+
+  with_tool(() => {
+    result = run_command("club {options}")
+    expect result.exit_code == code and result.stderr.ends_with(", so try {advice}\n")
+    expect result.stdout == if code == 0 { paths_for(1) } else { "" }
+  })
+}
