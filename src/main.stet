@@ -207,8 +207,12 @@ fn make_and_save(folder: Path, options: Options) -> Puzzle {
   }
 }
 
-fn refusal(problem: puzzle.Problem, level: Level?) -> LogLine {
-  wanted = level else return "ashore: {problem.message}"
+fn tally_note(_recipe: Recipe) -> Text {
+  "ashore: the tally is left out, since it would give every answer away, so try another --seed or more --markers"
+}
+
+fn refusal(problem: puzzle.Problem, recipe: Recipe) -> LogLine {
+  wanted = recipe.level else return "ashore: {problem.message}"
   "ashore: level {wanted.name} can't be met: {problem.message}"
 }
 
@@ -217,7 +221,7 @@ fn main() -> u8 {
   folder = options.folder.path()
   made = make_and_save(folder, options) catch e {
     return match e {
-      puzzle.Problem(problem) => io.report(1, refusal(problem, options.level))
+      puzzle.Problem(problem) => io.report(1, refusal(problem, options.recipe(options.seed else 0)))
       io.Error(reason) => io.report(3, "ashore: {reason}")
       FailedSave(failed) =>
         io.report(3, "ashore: {failed.cause}{system.unquoted_line(failed.losses)}")
@@ -232,11 +236,7 @@ fn main() -> u8 {
     io.print_error("ashore: both sheets were saved, in place of any old ones")
   }
 
-  if options.tally and sheets.tally_of(made) is none {
-    io.print_error(
-      "ashore: the tally is left out, since it would give every answer away, so try another --seed or more --markers"
-    )
-  }
+  if options.tally and sheets.tally_of(made) is none { io.print_error(tally_note(made.recipe)) }
 
   0
 }
