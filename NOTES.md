@@ -25,6 +25,7 @@ None.
 16. A puzzle is never left without its own key, and a run that reports a failure never loses an old
     sheet without saying so.
 17. A key is no help with a puzzle of another level, size, number of markers or fog.
+18. No message suggests an option outside its range.
 
 They all hold at every level, and with `--tally`.
 
@@ -70,6 +71,8 @@ They all hold at every level, and with `--tally`.
 - A run writes both sheets in full under hidden names, so the disk needs room for the old pair and the
   new. Only then does one with `--seed` remove the old puzzle. The key gets its name next, and the
   puzzle last. A kill can leave a key alone, or a hidden file. Runs that share a folder take turns.
+- Advice leaves out a change that the option's range doesn't allow, and the usual size when it's already
+  that. The rest keeps its order. If nothing remains, it suggests another seed.
 - A wrong option is reported first, then a file in the folder's way, then a refusal, and then any other
   trouble with the folder. A refused run creates nothing, not even the folder.
 - A link with the key's name stops a save. A link or an empty folder with the puzzle's name is replaced.

@@ -84,7 +84,7 @@ right total doesn't prove that every answer is right.
 If all of the markers are ashore, or none is, the total would give every answer away. Then the puzzle
 is saved without the line, and the run says so on standard error, and still exits with 0. That's about
 one sheet in 8 with four markers, as at easy, one in 128 with eight, and every sheet with one marker.
-Try another seed, or more markers.
+Try more markers, or another seed if you have at least two.
 
 ## How sure it is
 The proofs are about a puzzle as the program works it out. Reading the options that you type, and
@@ -159,6 +159,7 @@ skips these checks, and that what passes them has these properties:
 - That a tally's line is centered, large enough and clear of its neighbors with 2 to 26 markers, and
   that `--tally` leaves the key and the rest of the puzzle as they were, apart from moving four rows of
   boxes up.
+- That no message suggests an option outside its range.
 - That a key has the right color at about half of the markers of a puzzle that differs in one option.
 - That a few sample seeds go on making the same puzzles and keys. With the defaults, at each level and
   with none, they're those of earlier versions.

@@ -2,6 +2,7 @@ import cli
 import file_changes { PendingFile }
 import io
 import system { Disk, Stdout }
+import ./advice
 import ./fog { FogPercent }
 import ./growth { MapSize }
 import ./levels { Level }
@@ -207,13 +208,16 @@ fn make_and_save(folder: Path, options: Options) -> Puzzle {
   }
 }
 
-fn tally_note(_recipe: Recipe) -> Text {
-  "ashore: the tally is left out, since it would give every answer away, so try another --seed or more --markers"
+fn tally_note(recipe: Recipe) -> Text {
+  to_try = advice.for_tally(recipe)
+  "ashore: the tally is left out, since it would give every answer away, so try {to_try}"
 }
 
+// The recipe's seed makes no difference.
 fn refusal(problem: puzzle.Problem, recipe: Recipe) -> LogLine {
-  wanted = recipe.level else return "ashore: {problem.message}"
-  "ashore: level {wanted.name} can't be met: {problem.message}"
+  message = system.unquoted_line("{problem.cause}, so try {advice.for_refusal(problem, recipe)}")
+  wanted = recipe.level else return "ashore: {message}"
+  "ashore: level {wanted.name} can't be met: {message}"
 }
 
 fn main() -> u8 {

@@ -323,7 +323,7 @@ test "an unknown level is a wrong option" with scenarios {
 
 test "a level that can't be met is named, and nothing is saved or removed" with scenarios {
   set_time_limit(120s)
-  (level, options, advice) = each(
+  (level, options, to_try) = each(
     ("easy", "--size 12 --markers 26", "try fewer"),
     ("medium", "--fog 0", "try more --fog"),
     ("hard", "--fog 0", "try more --fog"),
@@ -336,7 +336,7 @@ test "a level that can't be met is named, and nothing is saved or removed" with 
 
     result = run_command("club --seed 3 --level {level} {options}")
     expect result.exit_code == 1 and result.stdout == ""
-    expect result.stderr.contains("level {level}") and result.stderr.contains(advice)
+    expect result.stderr.contains("level {level}") and result.stderr.contains(to_try)
     expect read_file(key) is none and saved(question) == "an old puzzle"
   })
 }
@@ -659,7 +659,7 @@ test "a wrong option comes first, then a file in the folder's way, and a refusal
 
 test "advice leaves out what's already at its limit" with scenarios {
   set_time_limit(120s)
-  (options, code, advice) = each(
+  (options, code, to_try) = each(
     ("--seed 42599 --level hard --size 12 --fog 60", 1, "fewer markers or a larger --size"),
     ("--seed 1 --level hard --size 12 --markers 1 --fog 1", 1, "more --fog or a larger --size"),
     ("--seed 1 --markers 1 --tally", 0, "more --markers"),
@@ -667,15 +667,15 @@ test "advice leaves out what's already at its limit" with scenarios {
 
   with_tool(() => {
     result = run_command("club {options}")
-    expect result.exit_code == code and result.stderr.ends_with(", so try {advice}\n")
+    expect result.exit_code == code and result.stderr.ends_with(", so try {to_try}\n")
     expect result.stdout == if code == 0 { paths_for(1) } else { "" }
   })
 }
 
 // What a message says to try, which has to be a list such as "a", "a or b" or "a, b or c".
 fn suggestions(message: Str) -> List<Text> {
-  advice = message.cut_text(", so try ").1 else panic("there's no advice")
-  (others, last) = advice.cut_text(" or ")
+  to_try = message.cut_text(", so try ").1 else panic("there's no advice")
+  (others, last) = to_try.cut_text(" or ")
   expect last is not none or not others.contains(",")
   others.split_text(", ").map(words => "{words}")
     + if last is some(words) { ["{words}"] } else { [] }

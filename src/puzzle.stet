@@ -44,14 +44,14 @@ pub fn Recipe.usual(seed: Seed, level: Level?) -> Recipe {
 }
 
 // These are in the order that they can arise.
-pub table Problem | message: LogLine {
-  no_fog          | "with no fog, any marker can be reached along a channel, so try more --fog"
-  no_coast        | "no coast grew with wide enough gaps, so try another --seed"
-  crowded         | "the folds have no room for that many markers, so try fewer or a larger --size"
-  too_much_fog    | "that much fog would cut a marker off, so try less, fewer markers or a larger --size"
-  too_easy        | "the fog left a shortcut to a marker, so try more --fog, fewer markers or a larger --size"
-  tangled         | "the key's routes would overlap, so try fewer markers, less fog or a larger --size"
-  miscounted      | "no tidy routes had counts in range, so try fewer markers, less --fog or its usual --size"
+pub table Problem | cause: Str {
+  no_fog          | "with no fog, any marker can be reached along a channel"
+  no_coast        | "no coast grew with wide enough gaps"
+  crowded         | "the folds have no room for that many markers"
+  too_much_fog    | "that much fog would cut a marker off"
+  too_easy        | "the fog left a shortcut to a marker"
+  tangled         | "the key's routes would overlap"
+  miscounted      | "no tidy routes had counts in range"
 }
 
 fn further(a: Problem, b: Problem) -> Problem {
