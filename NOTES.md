@@ -9,7 +9,8 @@ None.
 3. Every marker can be decided without entering the fog.
 4. The key's count is odd exactly when the two ends of its route are on opposite sides.
 5. The key's answers agree with the land that it colors, and with what a reader finds on the puzzle.
-6. The puzzle doesn't give its answers away.
+6. The puzzle doesn't give its answers away, except that markers near the rim can be guessed, as
+   README.md says.
 7. The coast, the ship, the markers and the routes are inside the map's frame.
 8. The dots along a route on the key add up to its count, and no two routes cross.
 9. No sheet's words are smaller than those on the default sheet.

@@ -86,6 +86,23 @@ is saved without the line, and the run says so on standard error, and still exit
 one sheet in 8 with four markers, as at easy, one in 128 with eight, and every sheet with one marker.
 Try more markers, or another seed if you have at least two.
 
+## Markers near the rim can be guessed
+A puzzle isn't meant to give its answers away, but that rule has a limit. The outermost spots that are
+deep enough for a marker are nearly all on one side, so a reader who knows which can guess those
+without counting. Over seeds 0 to 199, these were the markers more than 70 mm from the map's middle:
+
+| Options | Markers that far out | Ashore | At sea |
+|-|-|-|-|
+| the defaults | 62 of 1,600 | 59 | 3 |
+| `--level easy` | 28 of 800 | 28 | 0 |
+| `--level medium` | 37 of 1,600 | 35 | 2 |
+| `--level hard` | none of 1,200 | | |
+| `--markers 26` | 153 of 5,200 | 142 | 11 |
+| `--size 12 --markers 4` | 42 of 800 | 0 | 42 |
+
+It begins further in. Beyond 60 mm, 259 of 363 were ashore with the defaults and 130 of 146 at easy,
+and 157 of 168 were at sea with `--size 12 --markers 4`.
+
 ## How sure it is
 The proofs are about a puzzle as the program works it out. Reading the options that you type, and
 drawing the puzzle as SVG, are only tested. The proofs also say nothing of a run that panics or never
@@ -141,7 +158,7 @@ skips these checks, and that what passes them has these properties:
 **Only tested:**
 - That a puzzle is found at all, and that the fog doesn't hide much more than was asked for.
 - That markers are on land about half the time, on finished puzzles that are crowded or very foggy
-  too. That's over all of a puzzle's markers: NOTES.md says how the outermost ones lean.
+  too. That's over all of a puzzle's markers, and those near the rim can be guessed, as above.
 - That at a level's defaults, seeds 0 to 199 each make a puzzle within five seconds, with each letter
   ashore 35% to 65% of the time, and that the largest size can be made at each level. Those scripts
   are in `slow/`, and are run by hand.
