@@ -20,6 +20,9 @@ saved, it prints their paths, the key's first. Open them in a browser to print t
 | `--fog` | 0 to 60 | 30 | The percentage of the coast to hide |
 | `--tally` | (no value) | off | Says on the puzzle how many markers are ashore |
 
+Markers stop at 26 because they're lettered, fog at 60% because the routes need the rest, and the size
+at 200, which is a poster over a meter wide. Both sheets print the seed and the options.
+
     out/ashore warm-up --size 20 --markers 4 --fog 0
     out/ashore poster --size 80 --markers 20 --fog 50
 
@@ -68,6 +71,8 @@ At a level's defaults a puzzle takes a second or two. If no puzzle that meets th
 run exits with 1, says what to change, and saves and removes nothing. Medium and hard can't be met
 with `--fog 0`, and with the usual size and markers, hard needs about `--fog 40`. Giving up takes about half a
 minute at the usual size, and a poster of size 200 can take several minutes even when it's made.
+Refusing one can take much longer, and nothing is printed meanwhile:
+`--seed 1 --level hard --size 200 --markers 26 --fog 20` took 18 minutes on a busy machine.
 
 ## Letting readers check their answers
 One missed shore flips an answer. With `--tally`, the puzzle has one more line below the answer boxes,
