@@ -69,6 +69,27 @@ test "a number that's out of range is refused" with scenarios {
   })
 }
 
+test "a wrong number's message gives the range, even if a file is in the folder's way"
+    with scenarios {
+  with_tool(() => {
+    result = run_command("taken --seed 1 --size 11")
+    expect result.exit_code == 2 and result.stdout == ""
+    expect result.stderr.contains("--size must be 12 to 200")
+  })
+}
+
+test "the largest seed is saved in a folder that has to be made, parents and all" with scenarios {
+  (folder, seed) = ("club/spring/week-1", "9223372036854775807")
+  with_tool(() => {
+    result = run_command("{folder} --seed {seed} --size 12 --markers 2")
+    expect result
+      == CommandResult { stdout: "{folder}/key-{seed}.svg\n{folder}/puzzle-{seed}.svg\n" }
+    for path in result.stdout.lines() {
+      expect footer(path) == "{seed} · size 12 · markers 2 · fog 30"
+    }
+  })
+}
+
 test "a folder that can't be made is reported" with scenarios {
   with_tool(() => {
     result = run_command("taken --size 16 --seed 1")
@@ -85,11 +106,31 @@ test "a run that can't save one of the sheets prints no path" with scenarios {
   })
 }
 
-test "a puzzle that can't be made is reported, and nothing is saved" with scenarios {
+test "a puzzle that can't be made is reported, and nothing is created" with scenarios {
+  set_time_limit(120s)
+  (options, cause, to_try) = each(
+    (
+      "--seed 1 --size 12 --markers 26",
+      "the folds have no room for that many markers",
+      "fewer or a larger --size",
+    ),
+    (
+      "--seed 1 --size 12 --markers 12 --fog 60",
+      "that much fog would cut a marker off",
+      "less, fewer markers or a larger --size",
+    ),
+    (
+      "--seed 36 --size 12 --markers 8 --fog 60",
+      "the key's routes would overlap",
+      "fewer markers, less fog or a larger --size",
+    ),
+  )
+
   with_tool(() => {
-    result = run_command("club --size 12 --markers 26 --seed 1")
-    expect result.exit_code == 1 and result.stdout == "" and result.stderr.contains("no room")
-    expect read_file("club/key-1.svg") is none and read_file("club/puzzle-1.svg") is none
+    changes = scenarios.main_host().edit_disk(disk => disk.changes_tried)
+    expect run_command("club {options}")
+      == CommandResult { exit_code: 1, stderr: "ashore: {cause}, so try {to_try}\n" }
+    expect scenarios.main_host().edit_disk(disk => disk.changes_tried) == changes
   })
 }
 
@@ -418,12 +459,18 @@ test "with no seed, the tally is that of the seed that was drawn" with scenarios
 }
 
 test "a tally that would give every answer away is left out, and the run says so" with scenarios {
-  (seed, markers) = each((1, 1), (1, 3), (11, 3))
+  (seed, markers, to_try) = each(
+    (1, 1, "more --markers"),
+    (1, 3, "another --seed or more --markers"),
+    (11, 3, "another --seed or more --markers"),
+  )
+
   options = "--seed {seed} --size 12 --markers {markers} --fog 0"
   with_tool(() => {
     result = run_command("club {options} --tally")
     expect result.exit_code == 0 and result.stdout == paths_for(seed)
     expect result.stderr.contains("the tally is left out")
+    expect result.stderr.ends_with(", so try {to_try}\n")
 
     expect run_command("plain {options}").stderr == ""
     for name in ["key", "puzzle"] {
@@ -445,9 +492,27 @@ test "--tally changes no refusal, and no message for a wrong option" with scenar
   })
 }
 
-test "--tally is in the help, and takes no value" with scenarios {
+test "the help describes every option" with scenarios {
+  help = """
+    usage: ashore [options] FOLDER
+    Makes a puzzle with one winding coastline, and saves it in FOLDER as puzzle-SEED.svg, with its
+    key as key-SEED.svg. With a level, they're puzzle-SEED-LEVEL.svg and key-SEED-LEVEL.svg.
+      --seed N      the same seed and options make the same puzzle, and it's random if left out (at least 0)
+      --level NAME  how hard the puzzle is, which also sets the defaults of the next three (one of easy, medium, hard)
+      --size N      about how many channels lie across the island, by default 36 with no level (12 to 200)
+      --markers N   how many spots to ask about, by default 8 with no level (1 to 26)
+      --fog N       the percentage of the coast to hide, by default 30 with no level (0 to 60)
+      --tally       say on the puzzle how many markers are ashore, unless all or none are
+      -h, --help
+
+    """
   with_tool(() => {
-    expect run_command("--help").stdout.contains("--tally")
+    expect run_command("--help") == CommandResult { stdout: help }
+  })
+}
+
+test "--tally takes no value" with scenarios {
+  with_tool(() => {
     expect run_command("club --tally{each("=4", " 4")}").exit_code == 2
   })
 }
@@ -490,6 +555,18 @@ test "a folder with the key's name leaves the old puzzle" with scenarios {
     result_inside = run_command("club/puzzle-7.svg --seed 1 --size 12 --markers 4")
     expect result_inside.exit_code == 3 and result_inside.stdout == ""
     expect result_inside.stderr.contains("isn't a folder")
+  })
+}
+
+test "a folder with the puzzle's name leaves the old key" with scenarios {
+  with_tool(() => {
+    write_file("club/key-7.svg", "an old key\n")
+    write_file("club/puzzle-7.svg/notes.txt", "a folder has the puzzle's name\n")
+    before = club_files()
+
+    result = run_command("club --seed 7 --size 16")
+    expect result.exit_code == 3 and result.stdout == "" and result.stderr.contains("puzzle-7.svg")
+    expect club_files() == before
   })
 }
 
