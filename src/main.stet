@@ -8,6 +8,7 @@ import ./growth { MapSize }
 import ./levels { Level }
 import ./markers { MarkerCount }
 import ./puzzle { Puzzle, Recipe, Seed }
+import ./saving { FailedSave, Sheet }
 import ./sheets
 
 // Makes a puzzle with one winding coastline, and saves it in FOLDER as puzzle-SEED.svg, with its
@@ -81,130 +82,32 @@ fn Options.recipe(self, seed: Seed) -> Recipe {
   }
 }
 
-// What tells one pair of sheets in a folder from another.
-fn label(recipe: Recipe) -> Text {
-  if recipe.level is some(level) { "{recipe.seed}-{level.name}" } else { "{recipe.seed}" }
-}
-
-fn key_name(recipe: Recipe) -> Text { "key-{label(recipe)}.svg" }
-
-fn puzzle_name(recipe: Recipe) -> Text { "puzzle-{label(recipe)}.svg" }
-
-fn key_path(folder: Path, recipe: Recipe) -> Path { "{folder}/{key_name(recipe)}" }
-
-fn puzzle_path(folder: Path, recipe: Recipe) -> Path { "{folder}/{puzzle_name(recipe)}" }
-
-// Runs take turns to save, or one's puzzle could end up beside another's key.
-fn take_turn(folder: Path) -> io.Lock {
-  io.make_folders(folder)
-  io.lock("{folder}/")
-}
-
-// Writes a whole sheet to the disk under a hidden name. It's dropped unless `finish` commits it.
-fn with_draft(
-  folder: Path,
-  name: Str,
-  sheet: Str,
-  overwrite: system.Overwrite,
-  finish: fn(PendingFile) fails io.Error,
-) {
-  opened = io.Folder.open_to_edit(folder)
-  options = file_changes.SaveOptions { mode: 0o666, overwrite }
-  file_changes.with_uncommitted_file_in(opened, name, options, draft => {
-    if Disk.write_at(draft.file, 0, sheet) is :failed(reason) { fail opened.error(name, reason) }
-    if Disk.sync(draft.file, true) is :failed(reason) { fail opened.error(name, reason) }
-    finish(draft)
-  })
-}
-
-// `losses` is what to add to the message, which is nothing if the old sheets are still there.
-type FailedSave { cause: io.Error, losses: Text }
-
-fn save_replacing(folder: Path, made: Puzzle, wants_tally: Bool) {
-  _lock = take_turn(folder)
-  (key, question) = (key_path(folder, made.recipe), puzzle_path(folder, made.recipe))
-  (old_key, old_question) = (io.stat_no_follow(key), io.stat_no_follow(question))
-
-  with_draft(folder, key_name(made.recipe), sheets.key_sheet(made), :writable, key_draft => {
-    // No draft can be made for a name that an empty folder or a pipe has, and those aren't sheets.
-    if old_question is some(found) and found.kind is not :file | :link { io.remove(question) }
-
-    sheet = sheets.puzzle_sheet(made, wants_tally)
-    with_draft(folder, puzzle_name(made.recipe), sheet, :anything, puzzle_draft => {
-      // An older puzzle for this seed may have had other options, so it can't stay beside the new
-      // key.
-      io.remove(question)
-      key_draft.commit()
-      puzzle_draft.commit()
-    })
-  }) catch cause {
-    fail FailedSave {
-      cause,
-      losses: loss("puzzle", question, old_question) + loss("key", key, old_key),
-    }
-  }
-}
-
-// A call that fails may still have done its work, so this looks at what has the name now.
-fn loss(kind: Str, path: Path, before: io.Stat?) -> Text {
-  if before is none { return "" }
-  now = io.stat_no_follow(path) catch _ { return ", and the old {kind} may be lost" }
-  if now == before { "" } else { ", and the old {kind} was lost" }
-}
-
-// Saves nothing and returns false if another run took the seed while this puzzle was being made.
-fn save_if_free(folder: Path, made: Puzzle, wants_tally: Bool) -> Bool {
-  _lock = take_turn(folder)
-  if is_taken(folder, made.recipe) { return false }
-
-  with_draft(folder, key_name(made.recipe), sheets.key_sheet(made), :nothing, key_draft => {
-    sheet = sheets.puzzle_sheet(made, wants_tally)
-    with_draft(folder, puzzle_name(made.recipe), sheet, :nothing, puzzle_draft => {
-      key_draft.commit()
-      puzzle_draft.commit()
-    })
-  })
-
-  true
-}
-
-fn is_taken(folder: Path, recipe: Recipe) -> Bool {
-  io.exists(key_path(folder, recipe)) or io.exists(puzzle_path(folder, recipe))
-}
-
 // The range grows with each miss, so that even a folder with all of the first million has room.
 fn draw_free_seed(folder: Path, options: Options) -> Seed {
   var range = 1_000_000
   loop {
     seed = Random.below(range)
-    if not is_taken(folder, options.recipe(seed)) { return seed }
+    if not saving.is_taken(folder, options.recipe(seed)) { return seed }
     range += 1
   }
-}
-
-// Returns true if the folder, or a name on the way to it, is a file. Any other trouble with the
-// folder is left for the save to report.
-fn is_blocked_by_file(folder: Path) -> Bool {
-  _ = io.Folder.open_to_read(folder) catch e { return e.reason is :not_folder }
-  false
 }
 
 // Returns the puzzle that it saved.
 fn make_and_save(folder: Path, options: Options) -> Puzzle {
   // A poster takes minutes, so the folder is looked at first.
-  claim before puzzle.make(_) { is_blocked_by_file returned false }
+  claim before puzzle.make(_) { saving.is_blocked_by_file returned false }
 
-  if is_blocked_by_file(folder) { fail io.error(folder, :not_folder) }
+  if saving.is_blocked_by_file(folder) { fail io.error(folder, :not_folder) }
 
   if options.seed is some(seed) {
     made = puzzle.make(options.recipe(seed))
-    save_replacing(folder, made, options.tally)
+    saving.save_replacing(folder, made, options.tally)
     return made
   }
 
   loop {
     made = puzzle.make(options.recipe(draw_free_seed(folder, options)))
-    if save_if_free(folder, made, options.tally) { return made }
+    if saving.save_if_free(folder, made, options.tally) { return made }
   }
 }
 
@@ -232,8 +135,8 @@ fn main() -> u8 {
     }
   }
 
-  Console.print("{key_path(folder, made.recipe)}")
-  Console.print("{puzzle_path(folder, made.recipe)}")
+  Console.print("{Sheet.key.path(folder, made.recipe)}")
+  Console.print("{Sheet.puzzle.path(folder, made.recipe)}")
 
   // Output that's lost fails the run, though it's too late to keep the old sheets.
   if options.seed is not none and Stdout.flush() is :failed(_) {
