@@ -111,24 +111,12 @@ fn make_and_save(folder: Path, options: Options) -> Puzzle {
   }
 }
 
-fn tally_note(recipe: Recipe) -> Text {
-  to_try = advice.for_tally(recipe)
-  "ashore: the tally is left out, since it would give every answer away, so try {to_try}"
-}
-
-// The recipe's seed makes no difference.
-fn refusal(problem: puzzle.Problem, recipe: Recipe) -> LogLine {
-  message = system.unquoted_line("{problem.cause}, so try {advice.for_refusal(problem, recipe)}")
-  wanted = recipe.level else return "ashore: {message}"
-  "ashore: level {wanted.name} can't be met: {message}"
-}
-
 fn main() -> u8 {
   options = cli.read<Options>("ashore") catch e { return cli.report(e) }
   folder = options.folder.path()
   made = make_and_save(folder, options) catch e {
     return match e {
-      puzzle.Problem(problem) => io.report(1, refusal(problem, options.recipe(options.seed else 0)))
+      puzzle.Refusal(refusal) => io.report(1, advice.for_refusal(refusal))
       io.Error(reason) => io.report(3, "ashore: {reason}")
       FailedSave(failed) =>
         io.report(3, "ashore: {failed.cause}{system.unquoted_line(failed.losses)}")
@@ -143,7 +131,9 @@ fn main() -> u8 {
     io.print_error("ashore: both sheets were saved, in place of any old ones")
   }
 
-  if options.tally and sheets.tally_of(made) is none { io.print_error(tally_note(made.recipe)) }
+  if options.tally and sheets.tally_of(made) is none {
+    io.print_error(advice.for_tally(made.recipe))
+  }
 
   0
 }

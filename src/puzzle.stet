@@ -44,15 +44,9 @@ pub fn Recipe.usual(seed: Seed, level: Level?) -> Recipe {
 }
 
 // These are in the order that they can arise.
-pub table Problem | cause: Str {
-  no_fog          | "with no fog, any marker can be reached along a channel"
-  no_coast        | "no coast grew with wide enough gaps"
-  crowded         | "the folds have no room for that many markers"
-  too_much_fog    | "that much fog would cut a marker off"
-  too_easy        | "the fog left a shortcut to a marker"
-  tangled         | "the key's routes would overlap"
-  miscounted      | "no tidy routes had counts in range"
-}
+pub type Problem = no_fog | no_coast | crowded | too_much_fog | too_easy | tangled | miscounted
+
+pub data Refusal { problem: Problem, recipe: Recipe }
 
 fn further(a: Problem, b: Problem) -> Problem {
   if Int(a) > Int(b) { a } else { b }
@@ -368,7 +362,7 @@ pub fn make(recipe: Recipe) -> Puzzle {
     seed == recipe.seed and 0 < index - first_stream(recipe) <= max_attempts
   }
 
-  if lacks_fog(recipe) { fail Problem.no_fog }
+  if lacks_fog(recipe) { fail Refusal { problem: :no_fog, recipe } }
 
   var furthest = Problem.no_coast
   for number in 1..=max_attempts {
@@ -379,7 +373,7 @@ pub fn make(recipe: Recipe) -> Puzzle {
     }
   }
 
-  fail furthest
+  fail Refusal { problem: furthest, recipe }
 }
 
 // The island is all one piece and so is the sea, so only fog can force a second crossing.

@@ -77,9 +77,20 @@ test "the smallest map has room for the usual markers and fog" {
 
 test "a puzzle that can't be made says why" {
   set_time_limit(120s)
-  expect make(Recipe { seed: 1, size: 12, markers: 26, fog: 0 }) fails :crowded
-  expect make(Recipe { seed: 1, size: 12, markers: 12, fog: 60 }) fails :too_much_fog
-  expect make(Recipe { seed: 36, size: 12, markers: 8, fog: 60 }) fails :tangled
+  expect make(Recipe { seed: 1, size: 12, markers: 26, fog: 0 }) fails Refusal {
+    problem: :crowded,
+    ..,
+  }
+
+  expect make(Recipe { seed: 1, size: 12, markers: 12, fog: 60 }) fails Refusal {
+    problem: :too_much_fog,
+    ..,
+  }
+
+  expect make(Recipe { seed: 36, size: 12, markers: 8, fog: 60 }) fails Refusal {
+    problem: :tangled,
+    ..,
+  }
 }
 
 test "a count that's outside the level's range is refused" {
