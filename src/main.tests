@@ -3,16 +3,12 @@ import codec
 import sha256
 import tasks
 import server/scenarios { CommandResult, read_file, run_command, start_command, write_file }
+import ./club { changes_tried, club_files, footer, is_old, paths, plant_old, printed, quick, saved }
 import ./reader
 
 fn with_tool(scene: fn()) {
   scenarios.run(main, autostart: false, files: [("taken", "")], scene)
 }
-
-fn saved(path: Str) -> Text { read_file(path) else panic("the file wasn't saved") }
-
-// The line at the foot of a saved sheet, which gives its seed and options.
-fn footer(path: Str) -> Text? { (try (try read_file(path)).cut_text(">seed ").1).cut('<').0 }
 
 test "saves a puzzle and its key, and the same seed makes them again" with scenarios {
   with_tool(() => {
@@ -82,8 +78,7 @@ test "the largest seed is saved in a folder that has to be made, parents and all
   (folder, seed) = ("club/spring/week-1", "9223372036854775807")
   with_tool(() => {
     result = run_command("{folder} --seed {seed} --size 12 --markers 2")
-    expect result
-      == CommandResult { stdout: "{folder}/key-{seed}.svg\n{folder}/puzzle-{seed}.svg\n" }
+    expect result == CommandResult { stdout: printed(seed, folder) }
     for path in result.stdout.lines() {
       expect footer(path) == "{seed} · size 12 · markers 2 · fog 30"
     }
@@ -127,10 +122,10 @@ test "a puzzle that can't be made is reported, and nothing is created" with scen
   )
 
   with_tool(() => {
-    changes = scenarios.main_host().edit_disk(disk => disk.changes_tried)
+    changes = changes_tried()
     expect run_command("club {options}")
       == CommandResult { exit_code: 1, stderr: "ashore: {cause}, so try {to_try}\n" }
-    expect scenarios.main_host().edit_disk(disk => disk.changes_tried) == changes
+    expect changes_tried() == changes
   })
 }
 
@@ -138,9 +133,7 @@ test "whatever goes wrong, a puzzle is never left without its own key, nor lost 
     with scenarios {
   set_time_limit(120s)
   with_tool(() => {
-    for name in ["key", "puzzle"] {
-      write_file("club/{name}-1.svg", ">seed 1, from an older run<")
-    }
+    for path in printed("1").lines() { plant_old(path) }
 
     result = simulate(() => run_command("club --seed 1 --size 12 --markers 2 --fog 0"))
 
@@ -148,8 +141,7 @@ test "whatever goes wrong, a puzzle is never left without its own key, nor lost 
     if result.exit_code == 3 {
       expect result.stdout == ""
       for name in ["key", "puzzle"] {
-        expect footer("club/{name}-1.svg") == "1, from an older run"
-          or result.stderr.contains("the old {name} ")
+        expect is_old("club/{name}-1.svg") or result.stderr.contains("the old {name} ")
       }
     }
 
@@ -174,11 +166,10 @@ test "a small map gets the usual page, and a large one a larger page" with scena
     ("club", 4, "--size 37", (215.2, 279.8)),
   )
 
-  paths = ["{folder}/key-{seed}.svg", "{folder}/puzzle-{seed}.svg"]
+  both = printed("{seed}", folder)
   with_tool(() => {
-    expect run_command("{folder} --seed {seed} {options}")
-      == CommandResult { stdout: "{paths[0]}\n{paths[1]}\n" }
-    for path in paths {
+    expect run_command("{folder} --seed {seed} {options}") == CommandResult { stdout: both }
+    for path in both.lines() {
       (width, height, _) = reader.millimeters(saved(path))
       expect (width, height) == page and reader.paper(saved(path)) == page
     }
@@ -215,19 +206,15 @@ fn with_draws(seeds: [Int], scene: fn()) {
   scenarios.run(() => with Random = LoadedDice { seeds } { main() }, autostart: false, scene)
 }
 
-const quick = "--size 12 --markers 1 --fog 0"
-
 // What an earlier run may have left of a seed's sheets.
 const old_sheets: List<List<Text>> = [[], ["key"], ["puzzle"], ["key", "puzzle"]]
-
-fn paths_for(seed: Int) -> Text { "club/key-{seed}.svg\nclub/puzzle-{seed}.svg\n" }
 
 test "with no seed, a run that draws an earlier puzzle's seed draws again" with scenarios {
   with_draws([7, 8], () => {
     expect run_command("club --seed 7 --size 14").exit_code == 0
     (key, question) = (saved("club/key-7.svg"), saved("club/puzzle-7.svg"))
 
-    expect run_command("club {quick}") == CommandResult { stdout: paths_for(8) }
+    expect run_command("club {quick}") == CommandResult { stdout: printed("8") }
     expect saved("club/key-7.svg") == key and saved("club/puzzle-7.svg") == question
   })
 }
@@ -235,16 +222,14 @@ test "with no seed, a run that draws an earlier puzzle's seed draws again" with 
 test "with no seed, a run passes over every seed that has a key or a puzzle" with scenarios {
   set_time_limit(120s)
   kinds = [each(old_sheets), each(old_sheets), []]
-  earlier = List
-    .filled_by(3, seed => kinds[seed].map(kind => "club/{kind}-{seed}.svg"))
-    .flat_map(paths => copy paths)
+  earlier = [0, 1, 2].flat_map(seed => kinds[seed].map(kind => "club/{kind}-{seed}.svg"))
   free = kinds.find_where(found => found.is_empty()) else panic("the last seed is free")
   with_draws([0, 1, 2], () => {
-    for path in earlier { write_file(path, "an old sheet") }
+    for path in earlier { plant_old(path) }
 
-    expect run_command("club {quick}") == CommandResult { stdout: paths_for(free) }
-    expect earlier.all(path => saved(path) == "an old sheet")
-    for path in paths_for(free).lines() {
+    expect run_command("club {quick}") == CommandResult { stdout: printed("{free}") }
+    expect earlier.all(path => is_old(path))
+    for path in printed("{free}").lines() {
       expect footer(path) == "{free} · size 12 · markers 1 · fog 0"
     }
   })
@@ -252,16 +237,16 @@ test "with no seed, a run passes over every seed that has a key or a puzzle" wit
 
 test "with no seed, a run that keeps missing goes on past the first million" with scenarios {
   with_draws([1_000_000], () => {
-    write_file("club/key-999999.svg", "an old key")
-    expect run_command("club {quick}") == CommandResult { stdout: paths_for(1_000_000) }
+    plant_old("club/key-999999.svg")
+    expect run_command("club {quick}") == CommandResult { stdout: printed("1000000") }
   })
 }
 
 test "a run that's given a seed replaces that seed's files" with scenarios {
   with_tool(() => {
-    for name in ["key", "puzzle"] { write_file("club/{name}-7.svg", "an old {name}\n") }
-    expect run_command("club --seed 7 --size 16") == CommandResult { stdout: paths_for(7) }
-    for path in paths_for(7).lines() { expect footer(path) == "7 · size 16 · markers 8 · fog 30" }
+    for path in printed("7").lines() { plant_old(path) }
+    expect run_command("club --seed 7 --size 16") == CommandResult { stdout: printed("7") }
+    for path in printed("7").lines() { expect footer(path) == "7 · size 16 · markers 8 · fog 30" }
   })
 }
 
@@ -269,11 +254,11 @@ test "whatever goes wrong, a run with no seed keeps old sheets and saves its key
     with scenarios {
   set_time_limit(120s)
   with_draws([7, 8], () => {
-    for path in paths_for(7).lines() { write_file(path, "an old sheet") }
+    for path in printed("7").lines() { plant_old(path) }
 
     result = simulate(() => run_command("club {quick}"))
 
-    expect paths_for(7).lines().all(path => saved(path) == "an old sheet")
+    expect printed("7").lines().all(path => is_old(path))
     if footer("club/puzzle-8.svg") is some(options) { expect footer("club/key-8.svg") == options }
     if result.exit_code == 3 { expect result.stdout == "" }
     if result.exit_code == 0 or result.stdout != "" {
@@ -290,7 +275,7 @@ test "runs at once that draw the same seeds each keep a puzzle of their own" wit
     })
 
     expect results.map(result => result.stdout).sorted()
-      == [paths_for(7), paths_for(8), paths_for(9)]
+      == [printed("7"), printed("8"), printed("9")]
     for i, result in results {
       expect result.exit_code == 0
       for path in result.stdout.lines() { expect footer(path)?.contains("markers {i + 1}") == true }
@@ -307,14 +292,10 @@ test "a run with no seed takes turns with another that draws or is given the sam
   with_draws([7, 8], () => scenarios.check_concurrent(first, second))
 }
 
-fn paths_at(level: Str, seed: Int) -> Text {
-  "club/key-{seed}-{level}.svg\nclub/puzzle-{seed}-{level}.svg\n"
-}
-
 test "a level's options override its defaults, and both sheets print them and the level"
     with scenarios {
   set_time_limit(120s)
-  (level, seed, options, printed) = each(
+  (level, seed, options, shown) = each(
     ("easy", 2, "--markers 3 --fog 0", "size 20 · markers 3 · fog 0"),
     ("easy", 2, "--size 14", "size 14 · markers 4 · fog 15"),
     ("hard", 4, "--size 40 --markers 3 --fog 55", "size 40 · markers 3 · fog 55"),
@@ -322,9 +303,9 @@ test "a level's options override its defaults, and both sheets print them and th
 
   with_tool(() => {
     expect run_command("club --seed {seed} --level {level} {options}")
-      == CommandResult { stdout: paths_at(level, seed) }
-    for path in paths_at(level, seed).lines() {
-      expect footer(path) == "{seed} · {printed} · level {level}"
+      == CommandResult { stdout: printed("{seed}-{level}") }
+    for path in printed("{seed}-{level}").lines() {
+      expect footer(path) == "{seed} · {shown} · level {level}"
       expect saved(path).cut_text("font-size=\"42\">").1?.cut('<').0.ends_with(" ({level})") == true
     }
   })
@@ -333,25 +314,22 @@ test "a level's options override its defaults, and both sheets print them and th
 test "a run at a level touches only its own two names" with scenarios {
   others = ["club/key-7.svg/notes.txt", "club/puzzle-7.svg", "club/puzzle-7-hard.svg"]
   with_tool(() => {
-    for path in others[..] + ["club/key-7-easy.svg"] { write_file(path, "an old sheet") }
+    for path in others[..] + ["club/key-7-easy.svg"] { plant_old(path) }
 
-    expect run_command("club --seed 7 --level easy")
-      == CommandResult { stdout: paths_at("easy", 7) }
+    expect run_command("club --seed 7 --level easy") == CommandResult { stdout: printed("7-easy") }
     expect footer("club/key-7-easy.svg") == "7 · size 20 · markers 4 · fog 15 · level easy"
-    expect others.all(path => saved(path) == "an old sheet")
+    expect others.all(path => is_old(path))
   })
 }
 
 test "with no seed, only the run's own two names have to be free" with scenarios {
   taken = "club/{each("key", "puzzle")}-7-easy.svg"
   with_draws([7, 8], () => {
-    for path in [taken, "club/key-8.svg", "club/key-8-hard.svg"] {
-      write_file(path, "an old sheet")
-    }
+    for path in [taken, "club/key-8.svg", "club/key-8-hard.svg"] { plant_old(path) }
 
-    expect run_command("club --level easy {quick}") == CommandResult { stdout: paths_at("easy", 8) }
-    expect run_command("club {quick}") == CommandResult { stdout: paths_for(7) }
-    expect saved(taken) == "an old sheet"
+    expect run_command("club --level easy {quick}") == CommandResult { stdout: printed("8-easy") }
+    expect run_command("club {quick}") == CommandResult { stdout: printed("7") }
+    expect is_old(taken)
   })
 }
 
@@ -372,13 +350,13 @@ test "a level that can't be met is named, and nothing is saved or removed" with 
   )
 
   with_tool(() => {
-    [key, question] = paths_at(level, 3).lines() else panic("there are two")
-    write_file(question, "an old puzzle")
+    (key, question) = paths("3-{level}")
+    plant_old(question)
 
     result = run_command("club --seed 3 --level {level} {options}")
     expect result.exit_code == 1 and result.stdout == ""
     expect result.stderr.contains("level {level}") and result.stderr.contains(to_try)
-    expect read_file(key) is none and saved(question) == "an old puzzle"
+    expect read_file(key) is none and is_old(question)
   })
 }
 
@@ -394,11 +372,11 @@ test "one folder holds a seed's sheets at every level, each made with the level'
   with_tool(() => {
     for (level, _) in defaults {
       expect run_command("club --seed 1 --level {level}")
-        == CommandResult { stdout: paths_at(level, 1) }
+        == CommandResult { stdout: printed("1-{level}") }
     }
 
     for (level, options) in defaults {
-      for path in paths_at(level, 1).lines() {
+      for path in printed("1-{level}").lines() {
         expect footer(path) == "1 · {options} · level {level}"
       }
     }
@@ -419,7 +397,7 @@ test "a seed grows a different island at each level, and with none" with scenari
 
 test "--tally says how many markers the key has ashore, with a level or without" with scenarios {
   set_time_limit(120s)
-  (command, name, ashore, rest) = each(
+  (command, label, ashore, rest) = each(
     ("club --seed 7 --tally", "7", 4, "8 markers are"),
     ("club --seed 7 --level easy --tally", "7-easy", 3, "4 markers are"),
     ("--tally club --seed 3 --level easy", "3-easy", 1, "4 markers is"),
@@ -427,9 +405,9 @@ test "--tally says how many markers the key has ashore, with a level or without"
     ("club --seed 5 --markers 26 --tally", "5", 12, "26 markers are"),
   )
 
-  (key, question) = ("club/key-{name}.svg", "club/puzzle-{name}.svg")
+  (key, question) = paths(label)
   with_tool(() => {
-    expect run_command(command) == CommandResult { stdout: "{key}\n{question}\n" }
+    expect run_command(command) == CommandResult { stdout: printed(label) }
     expect reader.tally(saved(question)) == "Check your answers: {ashore} of the {rest} ashore."
     expect reader.answers(saved(key)).count(answer => answer.is_ashore) == ashore
   })
@@ -438,11 +416,11 @@ test "--tally says how many markers the key has ashore, with a level or without"
 test "a run without --tally makes the same key, and the same puzzle less that line" with scenarios {
   command = "club --seed 2 --size 12 --markers 5 --fog 10"
   with_tool(() => {
-    expect run_command("{command} --tally") == CommandResult { stdout: paths_for(2) }
+    expect run_command("{command} --tally") == CommandResult { stdout: printed("2") }
     (key, question) = (saved("club/key-2.svg"), saved("club/puzzle-2.svg"))
     expect reader.tally(question) == "Check your answers: 1 of the 5 markers is ashore."
 
-    expect run_command(command) == CommandResult { stdout: paths_for(2) }
+    expect run_command(command) == CommandResult { stdout: printed("2") }
     expect saved("club/key-2.svg") == key
     expect saved("club/puzzle-2.svg").lines()
       == question.lines().filter(line => not line.contains("Check your answers"))
@@ -452,7 +430,7 @@ test "a run without --tally makes the same key, and the same puzzle less that li
 test "with no seed, the tally is that of the seed that was drawn" with scenarios {
   with_draws([2], () => {
     expect run_command("club --size 12 --markers 5 --fog 10 --tally")
-      == CommandResult { stdout: paths_for(2) }
+      == CommandResult { stdout: printed("2") }
     expect reader.tally(saved("club/puzzle-2.svg"))
       == "Check your answers: 1 of the 5 markers is ashore."
   })
@@ -468,7 +446,7 @@ test "a tally that would give every answer away is left out, and the run says so
   options = "--seed {seed} --size 12 --markers {markers} --fog 0"
   with_tool(() => {
     result = run_command("club {options} --tally")
-    expect result.exit_code == 0 and result.stdout == paths_for(seed)
+    expect result.exit_code == 0 and result.stdout == printed("{seed}")
     expect result.stderr.contains("the tally is left out")
     expect result.stderr.ends_with(", so try {to_try}\n")
 
@@ -517,15 +495,6 @@ test "--tally takes no value" with scenarios {
   })
 }
 
-// Every file in the folder, even a hidden one, and what's in it.
-fn club_files() -> Map<Text, List<u8>> {
-  scenarios.main_host().edit_disk(disk => {
-    var files = copy disk.files
-    files.retain((path, _) => path.starts_with("club/"))
-    files
-  })
-}
-
 test "a limit on a file's size, or a full disk, leaves both old sheets and nothing else"
     with scenarios {
   is_full = each(false, true)
@@ -545,7 +514,7 @@ test "a limit on a file's size, or a full disk, leaves both old sheets and nothi
 test "a folder with the key's name leaves the old puzzle" with scenarios {
   with_tool(() => {
     write_file("club/key-7.svg/notes.txt", "a folder has the key's name\n")
-    write_file("club/puzzle-7.svg", "an old puzzle\n")
+    plant_old("club/puzzle-7.svg")
     before = club_files()
 
     result = run_command("club --seed 7")
@@ -560,7 +529,7 @@ test "a folder with the key's name leaves the old puzzle" with scenarios {
 
 test "a folder with the puzzle's name leaves the old key" with scenarios {
   with_tool(() => {
-    write_file("club/key-7.svg", "an old key\n")
+    plant_old("club/key-7.svg")
     write_file("club/puzzle-7.svg/notes.txt", "a folder has the puzzle's name\n")
     before = club_files()
 
@@ -574,12 +543,8 @@ test "a folder with the puzzle's name leaves the old key" with scenarios {
 fn start_with(names: [Text]) {
   scenarios.main_host()
     .edit_disk(disk => disk.files.retain((path, _) => not path.starts_with("club/")))
-  for name in names {
-    write_file("club/{name}-7.svg", ">seed 7, from an older run<")
-  }
+  for name in names { plant_old("club/{name}-7.svg") }
 }
-
-fn is_old(name: Str) -> Bool { footer("club/{name}-7.svg") == "7, from an older run" }
 
 test "however little room there is, a run saves both sheets or changes nothing" with scenarios {
   set_time_limit(120s)
@@ -619,17 +584,18 @@ test "whichever call to the disk fails, the message names just the old sheets th
         return
       }
 
-      if is_old("puzzle") {
-        expect if names.has("key") { is_old("key") } else { read_file("club/key-7.svg") is none }
-      } else if footer("club/puzzle-7.svg") is some(options) {
-        expect footer("club/key-7.svg") == options
+      (key, question) = paths("7")
+      if is_old(question) {
+        expect if names.has("key") { is_old(key) } else { read_file(key) is none }
+      } else if footer(question) is some(options) {
+        expect footer(key) == options
       }
 
       if result.exit_code == 0 { continue }
       expect result.exit_code == 3
       for name in ["key", "puzzle"] {
         expect result.stderr.contains("the old {name} was lost")
-          == (names.has(name) and not is_old(name))
+          == (names.has(name) and not is_old("club/{name}-7.svg"))
       }
     }
 
@@ -652,7 +618,7 @@ test "if the disk stops answering, the message warns of every old sheet that may
 
       has_warned = has_warned or result.stderr.contains("the old puzzle may be lost")
       for name in ["key", "puzzle"] {
-        expect is_old(name) or result.stderr.contains("the old {name} ")
+        expect is_old("club/{name}-7.svg") or result.stderr.contains("the old {name} ")
       }
     }
 
@@ -666,9 +632,9 @@ test "a warm-up's key doesn't have the island of the main puzzle with the same s
   options = each("--fog 0", "--markers 4")
   with_tool(() => {
     expect run_command("club --seed 7 --size 36 --markers 8 --fog 30")
-      == CommandResult { stdout: paths_for(7) }
+      == CommandResult { stdout: printed("7") }
     expect run_command("warm-up --seed 7 {options}")
-      == CommandResult { stdout: "warm-up/key-7.svg\nwarm-up/puzzle-7.svg\n" }
+      == CommandResult { stdout: printed("7", "warm-up") }
 
     island = reader.lines(saved("club/key-7.svg"), "coast")[0]
     expect not reader.lines(saved("warm-up/key-7.svg"), "coast")[0].has(island[0])
@@ -688,8 +654,8 @@ test "at a level's defaults or the usual ones, typed or not, both sheets never c
 
   typed = each("", defaults)
   with_tool(() => {
-    paths = run_command("club --seed 7 --tally {level} {typed}").stdout
-    both = paths.lines().map(path => saved(path)).join("")
+    result = run_command("club --seed 7 --tally {level} {typed}")
+    both = result.stdout.lines().map(path => saved(path)).join("")
     expect codec.hex(sha256.sha256(both)[..8]) == digest
   })
 }
@@ -719,7 +685,7 @@ test "a wrong option comes first, then a file in the folder's way, and a refusal
   command = "{folder} {each("--seed 3", "")} --level medium --fog 0"
   with_tool(() => {
     write_file("club/notes.txt", "a plain file\n")
-    changes = scenarios.main_host().edit_disk(disk => disk.changes_tried)
+    changes = changes_tried()
     expect run_command("{command} --size 11").exit_code == 2
 
     result = run_command(command)
@@ -730,7 +696,7 @@ test "a wrong option comes first, then a file in the folder's way, and a refusal
       expect result.exit_code == 1
     }
 
-    expect scenarios.main_host().edit_disk(disk => disk.changes_tried) == changes
+    expect changes_tried() == changes
   })
 }
 
@@ -745,6 +711,6 @@ test "advice leaves out what's already at its limit" with scenarios {
   with_tool(() => {
     result = run_command("club {options}")
     expect result.exit_code == code and result.stderr.ends_with(", so try {to_try}\n")
-    expect result.stdout == if code == 0 { paths_for(1) } else { "" }
+    expect result.stdout == if code == 0 { printed("1") } else { "" }
   })
 }
