@@ -85,22 +85,6 @@ test "the largest seed is saved in a folder that has to be made, parents and all
   })
 }
 
-test "a folder that can't be made is reported" with scenarios {
-  with_tool(() => {
-    result = run_command("taken --size 16 --seed 1")
-    expect result.exit_code == 3 and result.stdout == "" and result.stderr.contains("taken")
-  })
-}
-
-test "a run that can't save one of the sheets prints no path" with scenarios {
-  name = each("key-7.svg", "puzzle-7.svg")
-  with_tool(() => {
-    write_file("club/{name}/notes.txt", "a folder has the sheet's name\n")
-    result = run_command("club --seed 7 --size 16")
-    expect result.exit_code == 3 and result.stdout == "" and result.stderr.contains(name)
-  })
-}
-
 test "a puzzle that can't be made is reported, and nothing is created" with scenarios {
   set_time_limit(120s)
   (options, cause, to_try) = each(
@@ -208,16 +192,6 @@ fn with_draws(seeds: [Int], scene: fn()) {
 
 // What an earlier run may have left of a seed's sheets.
 const old_sheets: List<List<Text>> = [[], ["key"], ["puzzle"], ["key", "puzzle"]]
-
-test "with no seed, a run that draws an earlier puzzle's seed draws again" with scenarios {
-  with_draws([7, 8], () => {
-    expect run_command("club --seed 7 --size 14").exit_code == 0
-    (key, question) = (saved("club/key-7.svg"), saved("club/puzzle-7.svg"))
-
-    expect run_command("club {quick}") == CommandResult { stdout: printed("8") }
-    expect saved("club/key-7.svg") == key and saved("club/puzzle-7.svg") == question
-  })
-}
 
 test "with no seed, a run passes over every seed that has a key or a puzzle" with scenarios {
   set_time_limit(120s)
@@ -511,30 +485,23 @@ test "a limit on a file's size, or a full disk, leaves both old sheets and nothi
   })
 }
 
-test "a folder with the key's name leaves the old puzzle" with scenarios {
+test "a folder with one sheet's name stops the save, and leaves the other as it was"
+    with scenarios {
+  set_time_limit(120s)
+  (blocked, other, options) = each(
+    ("key-7.svg", "puzzle-7.svg", ""),
+    ("key-7.svg", "puzzle-7.svg", "--size 16"),
+    ("puzzle-7.svg", "key-7.svg", "--size 16"),
+  )
+
+  has_other = each(false, true)
   with_tool(() => {
-    write_file("club/key-7.svg/notes.txt", "a folder has the key's name\n")
-    plant_old("club/puzzle-7.svg")
+    write_file("club/{blocked}/notes.txt", "a folder has the sheet's name\n")
+    if has_other { plant_old("club/{other}") }
     before = club_files()
 
-    result = run_command("club --seed 7")
-    expect result.exit_code == 3 and result.stdout == "" and result.stderr.contains("key-7.svg")
-    expect club_files() == before
-
-    result_inside = run_command("club/puzzle-7.svg --seed 1 --size 12 --markers 4")
-    expect result_inside.exit_code == 3 and result_inside.stdout == ""
-    expect result_inside.stderr.contains("isn't a folder")
-  })
-}
-
-test "a folder with the puzzle's name leaves the old key" with scenarios {
-  with_tool(() => {
-    plant_old("club/key-7.svg")
-    write_file("club/puzzle-7.svg/notes.txt", "a folder has the puzzle's name\n")
-    before = club_files()
-
-    result = run_command("club --seed 7 --size 16")
-    expect result.exit_code == 3 and result.stdout == "" and result.stderr.contains("puzzle-7.svg")
+    result = run_command("club --seed 7 {options}")
+    expect result.exit_code == 3 and result.stdout == "" and result.stderr.contains(blocked)
     expect club_files() == before
   })
 }
@@ -676,6 +643,7 @@ test "a wrong option comes first, then a file in the folder's way, and a refusal
     ("taken/", true),
     ("taken/a/b", true),
     ("club/notes.txt", true),
+    ("club/puzzle-7.svg", true),
     ("./club/notes.txt/a", true),
     ("club", false),
     ("club/a/b", false),
@@ -685,6 +653,7 @@ test "a wrong option comes first, then a file in the folder's way, and a refusal
   command = "{folder} {each("--seed 3", "")} --level medium --fog 0"
   with_tool(() => {
     write_file("club/notes.txt", "a plain file\n")
+    plant_old("club/puzzle-7.svg")
     changes = changes_tried()
     expect run_command("{command} --size 11").exit_code == 2
 

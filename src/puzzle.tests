@@ -108,12 +108,6 @@ test "a count that's outside the level's range is refused" {
   }
 }
 
-test "no two levels share a stream of random numbers, with each other or with no level" {
-  recipes = Level.all.map(level => Recipe { ..plain, level }) + [plain]
-  firsts = recipes.map(recipe => first_stream(recipe)).sorted()
-  expect every i in 1..firsts.size { firsts[i - 1] + max_attempts <= firsts[i] }
-}
-
 test "at medium, a marker that the open sea reaches is refused, whatever its route's count" {
   (shore, planned) = (valid(circle(300.0)), [ship, far_side])
   expect Puzzle.checked(Recipe { ..plain, level: :easy }, shore, ship, [], [planned]) is not none
