@@ -4,7 +4,8 @@ import system
 import ./fog { FogPercent }
 import ./growth { MapSize }
 import ./markers { MarkerCount }
-import ./puzzle { Problem, Recipe, Refusal }
+import ./recipe { Recipe }
+import ./search { Problem, Refusal }
 
 pub fn for_refusal(refusal: Refusal) -> LogLine {
   message = system.unquoted_line(explain(refusal.problem, refusal.recipe))

@@ -7,8 +7,10 @@ import ./fog { FogPercent }
 import ./growth { MapSize }
 import ./levels { Level }
 import ./markers { MarkerCount }
-import ./puzzle { Puzzle, Recipe, Seed }
+import ./puzzle { Puzzle }
+import ./recipe { Recipe, Seed }
 import ./saving { FailedSave, Sheet }
+import ./search { Refusal }
 import ./sheets
 
 // Makes a puzzle with one winding coastline, and saves it in FOLDER as puzzle-SEED.svg, with its
@@ -95,18 +97,18 @@ fn draw_free_seed(folder: Path, options: Options) -> Seed {
 // Returns the puzzle that it saved.
 fn make_and_save(folder: Path, options: Options) -> Puzzle {
   // A poster takes minutes, so the folder is looked at first.
-  claim before puzzle.make(_) { saving.is_blocked_by_file returned false }
+  claim before search.make(_) { saving.is_blocked_by_file returned false }
 
   if saving.is_blocked_by_file(folder) { fail io.error(folder, :not_folder) }
 
   if options.seed is some(seed) {
-    made = puzzle.make(options.recipe(seed))
+    made = search.make(options.recipe(seed))
     saving.save_replacing(folder, made, options.tally)
     return made
   }
 
   loop {
-    made = puzzle.make(options.recipe(draw_free_seed(folder, options)))
+    made = search.make(options.recipe(draw_free_seed(folder, options)))
     if saving.save_if_free(folder, made, options.tally) { return made }
   }
 }
@@ -116,7 +118,7 @@ fn main() -> u8 {
   folder = options.folder.path()
   made = make_and_save(folder, options) catch e {
     return match e {
-      puzzle.Refusal(refusal) => io.report(1, advice.for_refusal(refusal))
+      Refusal(refusal) => io.report(1, advice.for_refusal(refusal))
       io.Error(reason) => io.report(3, "ashore: {reason}")
       FailedSave(failed) =>
         io.report(3, "ashore: {failed.cause}{system.unquoted_line(failed.losses)}")

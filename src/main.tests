@@ -102,7 +102,7 @@ test "saves a puzzle and its key, and the same seed makes them again" with scena
 // The tests in sheets.tests read the sheets for this same recipe.
 test "the default options save the usual puzzle and its key" with scenarios {
   set_time_limit(120s)
-  made = puzzle.make(Recipe { seed: 7, size: 36, markers: 8, fog: 30 })
+  made = search.make(Recipe { seed: 7, size: 36, markers: 8, fog: 30 })
   with_tool(() => {
     expect run_command("club --seed 7").exit_code == 0
     expect saved("club/puzzle-7.svg") == sheets.puzzle_sheet(made)

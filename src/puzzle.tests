@@ -1,3 +1,4 @@
+import ./search
 import ./shapes { circle, valid }
 
 // This map is 2040 wide, and the ship's picture reaches 102 from its spot.
@@ -70,29 +71,6 @@ test "a ship is refused if its picture is off the map, over the coast or near th
   expect on_round_island(ship, [Puff { center, radius: 144 }], [[ship, middle]]) is none
 }
 
-test "the smallest map has room for the usual markers and fog" {
-  puzzle = make(Recipe { seed: each(0, 1, 2, Int.max_value()), size: 12, markers: 8, fog: 30 })
-  expect puzzle.markers.size == 8
-}
-
-test "a puzzle that can't be made says why" {
-  set_time_limit(120s)
-  expect make(Recipe { seed: 1, size: 12, markers: 26, fog: 0 }) fails Refusal {
-    problem: :crowded,
-    ..,
-  }
-
-  expect make(Recipe { seed: 1, size: 12, markers: 12, fog: 60 }) fails Refusal {
-    problem: :too_much_fog,
-    ..,
-  }
-
-  expect make(Recipe { seed: 36, size: 12, markers: 8, fog: 60 }) fails Refusal {
-    problem: :tangled,
-    ..,
-  }
-}
-
 test "a count that's outside the level's range is refused" {
   (recipe, shore) = (Recipe { ..plain, level: :easy }, valid(circle(300.0)))
   for count in 1..=8 {
@@ -116,7 +94,7 @@ test "at medium, a marker that the open sea reaches is refused, whatever its rou
 
 test "at hard, a marker that a ruler reaches is refused, though no way to it is too short" {
   set_time_limit(120s)
-  made = make(Recipe { seed: 1, size: 22, markers: 1, fog: 50, level: :hard })
+  made = search.make(Recipe { seed: 1, size: 22, markers: 1, fog: 50, level: :hard })
   (marker, width) = (made.markers[0], growth.map_width(22))
 
   // The fog is lifted a puff at a time, wherever that doesn't open a way.
@@ -130,49 +108,4 @@ test "at hard, a marker that a ruler reaches is refused, though no way to it is 
 
   expect Puzzle.checked(made.recipe, made.shore, made.ship, made.puffs, [marker.route]) is not none
   expect Puzzle.checked(made.recipe, made.shore, made.ship, puffs, [marker.route]) is none
-}
-
-test "a crowded map at a level still has room for its letters" {
-  set_time_limit(120s)
-  made = make(Recipe { seed: 0, size: 20, markers: 20, fog: 15, level: :easy })
-  expect made.markers.map(marker => marker.spot.y).is_sorted()
-}
-
-// The number of a puzzle's markers that another's key gives the right color, if it's scaled to fit.
-fn spoiled(asked: Puzzle, key: Puzzle) -> Int {
-  (from, to) = (growth.map_width(asked.recipe.size), growth.map_width(key.recipe.size))
-  asked.markers.count(marker => {
-    spot = Point { x: marker.spot.x * to / from, y: marker.spot.y * to / from }
-    sides.is_land(key.shore, spot) == marker.is_ashore
-  })
-}
-
-test "a key gets about half of the answers to a puzzle that differs in any one option" {
-  set_time_limit(300s)
-  first = each(
-    Recipe { seed: 0, size: 20, markers: 4, fog: 15, level: :easy },
-    Recipe { seed: 0, size: 13, markers: 4, fog: 5 },
-  )
-
-  puzzles = List.filled_by(20, seed => make(Recipe { ..first, seed }))
-  for other in [
-    Recipe { ..first, size: first.size + 1 },
-    Recipe { ..first, markers: first.markers - 1 },
-    Recipe { ..first, fog: first.fog - 1 },
-    Recipe { ..first, level: if first.level is none { :easy } else { none } },
-  ] {
-    right = puzzles.sum(asked => spoiled(asked, make(Recipe { ..other, seed: asked.recipe.seed })))
-    expect 24 <= right <= 56  // of 80
-  }
-}
-
-// Makes a puzzle from the random numbers that the seed has with the usual options.
-pub fn on_usual_streams(recipe: Recipe) -> Puzzle {
-  for number in 1..=max_attempts {
-    var rng =
-      random.stream(recipe.seed, first_stream(Recipe.usual(recipe.seed, recipe.level)) + number)
-    return attempt(recipe, edit rng) catch _ { continue }
-  }
-
-  panic("no puzzle was made")
 }

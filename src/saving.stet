@@ -2,7 +2,8 @@
 import file_changes { PendingFile }
 import io
 import system { Disk, Overwrite }
-import ./puzzle { Puzzle, Recipe }
+import ./puzzle { Puzzle }
+import ./recipe { Recipe }
 import ./sheets
 
 pub type Sheet = key | puzzle

@@ -5,7 +5,8 @@ import ./fog { Puff }
 import ./geometry { Point }
 import ./growth
 import ./markers { marker_radius }
-import ./puzzle { Puzzle, Recipe }
+import ./puzzle { Puzzle }
+import ./recipe { Recipe }
 import ./sides
 
 const ink = "#1f2d3d"

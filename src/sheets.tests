@@ -4,6 +4,7 @@ import colors
 import sha256
 import ./cheat
 import ./reader { Spot }
+import ./search
 import ./viewer
 
 const usual = Recipe { seed: 7, size: 36, markers: 8, fog: 30 }
@@ -26,7 +27,7 @@ const recipes = [
 ]
 
 fn both_sheets(recipe: Recipe) -> (Text, Text) {
-  made = puzzle.make(recipe) catch _ { panic("no puzzle was made") }
+  made = search.make(recipe) catch _ { panic("no puzzle was made") }
   (puzzle_sheet(made), key_sheet(made))
 }
 
@@ -91,7 +92,7 @@ test "the dots that a route touches add up to its count, and none covers another
   set_time_limit(120s)
   recipe = each(cramped[..] + recipes[..])
   key = key_sheet(
-    if cramped.has(recipe) { puzzle.on_usual_streams(recipe) } else { puzzle.make(recipe) }
+    if cramped.has(recipe) { search.on_usual_streams(recipe) } else { search.make(recipe) }
   )
   picture = viewer.map_of(key)
   dots = picture.part("crossings")
@@ -444,7 +445,7 @@ test "a tally is the key's total, and is left out if that would give every answe
   count = each(1, 2, 3)
   var totals = Set<Int>()
   for seed in 0..=25 {
-    made = puzzle.make(Recipe { seed, size: 12, markers: count, fog: 0 })
+    made = search.make(Recipe { seed, size: 12, markers: count, fog: 0 })
     (plain, tallied) = (puzzle_sheet(made), puzzle_sheet(made, wants_tally: true))
     ashore = reader.answers(key_sheet(made)).count(answer => answer.is_ashore)
     totals.add(ashore)

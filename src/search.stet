@@ -1,0 +1,185 @@
+// Looks for a puzzle that follows a recipe. It tries several islands, sets of markers on each, and
+// rolls of the fog around each set.
+import random
+import ./chart { Chart }
+import ./coast { Coast }
+import ./fog { Puff }
+import ./geometry { Distance, Point }
+import ./growth
+import ./markers
+import ./puzzle { Puzzle, ship_radius }
+import ./recipe { Recipe, max_attempts }
+import ./routes
+
+const max_fog_rolls = 3
+
+// A level asks more of the markers' spots, so it tries several sets of them on each island.
+const max_placements = 8
+
+// These are in the order that they can arise.
+pub type Problem = no_fog | no_coast | crowded | too_much_fog | too_easy | tangled | miscounted
+
+pub data Refusal { problem: Problem, recipe: Recipe }
+
+fn further(a: Problem, b: Problem) -> Problem {
+  if Int(a) > Int(b) { a } else { b }
+}
+
+// The puzzle has the size, the number of markers and at least the fog that were asked for.
+spec fn follows(made: Puzzle, recipe: Recipe) -> Bool {
+  made.recipe == recipe
+    and made.markers.size == recipe.markers
+    and fog.hides(made.puffs, recipe.fog, made.shore)
+}
+
+spec fn has_deep_markers(made: Puzzle) -> Bool {
+  every marker in made.markers {
+    markers.lies_deep(marker.spot, made.shore, growth.map_width(made.recipe.size))
+  }
+}
+
+// If one island has no room for the markers, the fog and the routes, this grows another. If none
+// has, it fails with whatever stopped the one that got furthest.
+pub fn make(recipe: Recipe) -> Puzzle {
+  claim if succeeds { follows(result, recipe) and has_deep_markers(result) }
+  claim if fails { attempt.calls.size == 8 or lacks_fog(recipe) }
+  claim before random.stream(seed, index) {
+    seed == recipe.seed and 0 < index - recipe.first_stream() <= max_attempts
+  }
+
+  if lacks_fog(recipe) { fail Refusal { problem: :no_fog, recipe } }
+
+  var furthest = Problem.no_coast
+  for number in 1..=max_attempts {
+    var rng = random.stream(recipe.seed, recipe.first_stream() + number)
+    return attempt(recipe, edit rng) catch problem {
+      furthest = further(furthest, problem)
+      continue
+    }
+  }
+
+  fail Refusal { problem: furthest, recipe }
+}
+
+// The island is all one piece and so is the sea, so only fog can force a second crossing.
+fn lacks_fog(recipe: Recipe) -> Bool {
+  recipe.fog == 0 and recipe.level is some(level) and level.fewest >= 2
+}
+
+fn attempt(recipe: Recipe, edit rng: random.Rng) -> Puzzle {
+  claim if succeeds { follows(result, recipe) and has_deep_markers(result) }
+  claim if succeeds {
+    any mark_out returned made { made == result }
+  }
+
+  shore = growth.grow(recipe.size, edit rng) else fail Problem.no_coast
+  width = growth.map_width(recipe.size)
+
+  // The island is rounded, so there's always open sea in the map's corners.
+  inset = ship_radius(recipe.size) + 25
+  ship = Point { x: inset, y: width - inset }
+  chart = Chart.new(shore, width, ship)
+
+  // The outermost spots are seldom worth a try, if every line from them has to be blocked.
+  first_round = if recipe.level?.bars_ruler == true { 1 } else { 0 }
+  var furthest = Problem.crowded
+  for round in first_round..if recipe.level is none { 1 } else { max_placements } {
+    return mark_out(recipe, shore, chart, ship, reach_in(round, width), edit rng) catch problem {
+      furthest = further(furthest, problem)
+      continue
+    }
+  }
+
+  fail furthest
+}
+
+// It takes less fog to hide markers that are close together. So they may be anywhere at first, and
+// then have to be nearer to the map's middle in each round.
+fn reach_in(round: Int, width: Int) -> Distance? {
+  if round == 0 { none } else { width * (max_placements - round + 1) / 28 }
+}
+
+// Adds the markers, the fog and the routes to an island.
+fn mark_out(
+  recipe: Recipe,
+  shore: Coast,
+  chart: Chart,
+  ship: Point,
+  reach: Distance?,
+  edit rng: random.Rng,
+) -> Puzzle {
+  claim if succeeds { follows(result, recipe) and has_deep_markers(result) }
+
+  // No puzzle is kept unless there were fog and routes for the opposite toss as well.
+  claim if succeeds {
+    any markers.place returned placed {
+      placed is some(placement) and lay_out(numbers: placement.opposite) returned _
+    }
+  }
+
+  width = growth.map_width(recipe.size)
+  by_letter = recipe.level is not none
+  placement = markers.place(shore, chart, width, recipe.markers, edit rng, by_letter, reach)
+    else fail Problem.crowded
+
+  layout = lay_out(placement.tossed, recipe, shore, chart, edit rng)
+
+  // Fog and routes fit more easily around one side's markers. So an island is only kept if the
+  // opposite toss would have made a puzzle too, and then keeping it doesn't favor either answer.
+  _ = lay_out(placement.opposite, recipe, shore, chart, edit rng)
+
+  Puzzle.checked(recipe, shore, ship, layout.puffs, layout.planned)
+    else panic("the plan broke one of the puzzle's rules")
+}
+
+type Layout { puffs: List<Puff>, planned: List<List<Point>> }
+
+// Rolls the fog in around markers at these waypoints, and plans the routes through it. Starts over
+// if either gets stuck.
+fn lay_out(
+  numbers: [Int],
+  recipe: Recipe,
+  shore: Coast,
+  clear: Chart,
+  edit rng: random.Rng,
+) -> Layout {
+  claim if succeeds {
+    fog.hides(result.puffs, recipe.fog, shore)
+      and routes.lead_to(result.planned, numbers, clear.waypoints)
+  }
+
+  var furthest = Problem.too_much_fog
+  width = growth.map_width(recipe.size)
+  landmarks = fog.Landmarks {
+    width,
+    ship_radius: ship_radius(recipe.size),
+    markers: numbers,
+    level: recipe.level,
+  }
+
+  for _ in 0..max_fog_rolls {
+    var chart = copy clear
+    for number in numbers {
+      _ = chart.close_around(
+        chart.waypoints[number].spot,
+        markers.marker_radius + 20,
+        spared: number,
+      )
+    }
+
+    puffs = fog.roll_in(shore, edit chart, landmarks, recipe.fog, edit rng) else continue
+
+    if not landmarks.shortcuts(shore, chart, puffs).are_blocked() {
+      furthest = further(furthest, :too_easy)
+      continue
+    }
+
+    if routes.untangled(shore, edit chart, numbers, recipe.level?.counts()) is some(planned) {
+      return Layout { puffs, planned }
+    }
+
+    furthest = if recipe.level is none { :tangled } else { :miscounted }
+  }
+
+  fail furthest
+}
