@@ -4,6 +4,7 @@ import graph
 import ./coast { Coast }
 import ./geometry { Distance, Point, Segment }
 import ./grid { Grid }
+import ./island { Island }
 
 const sample_spacing = 10
 const waypoint_spacing = 75
@@ -38,9 +39,9 @@ fn Link.leg(self, waypoints: [Waypoint]) -> Segment {
 // The ship is waypoint 0.
 pub type Chart { pub readonly waypoints: List<Waypoint>, links: List<Link>, network: graph.Network }
 
-pub fn Chart.new(shore: Coast, width: Int, ship: Point) -> Chart {
-  shore_grid = Grid.of(shore.points)
-  waypoints = find_waypoints(shore, shore_grid, width, ship)
+pub fn Chart.new(island: Island) -> Chart {
+  shore_grid = Grid.of(island.shore.points)
+  waypoints = find_waypoints(island, shore_grid)
   spots = waypoints.map(waypoint => waypoint.spot)
   spot_grid = Grid.of(spots)
 
@@ -49,7 +50,7 @@ pub fn Chart.new(shore: Coast, width: Int, ship: Point) -> Chart {
     spot_grid.each_near(spot, spot, max_link_length, to => {
       if to <= from or not spot.is_within(max_link_length, spots[to]) { return }
       leg = Segment { from: spot, to: spots[to] }
-      crossings = plain_crossings(shore, shore_grid, leg) else return
+      crossings = plain_crossings(island.shore, shore_grid, leg) else return
       cost = leg.squared_length().isqrt() + bend_cost + crossing_cost * crossings
       links.push(Link { from, to, crossings, cost: u32(cost) })
     })
@@ -60,8 +61,13 @@ pub fn Chart.new(shore: Coast, width: Int, ship: Point) -> Chart {
   Chart { waypoints, links, network }
 }
 
+pub fn Chart.spots_of(self, numbers: [Int]) -> List<Point> {
+  numbers.map(number => @waypoints[number].spot)
+}
+
 // Takes the roomiest spots first, which are the ones in the middle of a channel.
-fn find_waypoints(shore: Coast, shore_grid: Grid, width: Int, ship: Point) -> List<Waypoint> {
+fn find_waypoints(island: Island, shore_grid: Grid) -> List<Waypoint> {
+  Island { shore, width, ship, .. } = island
   var candidates = List<Waypoint>()
   for y in min_waypoint_room..=width - min_waypoint_room by sample_spacing {
     for x in min_waypoint_room..=width - min_waypoint_room by sample_spacing {

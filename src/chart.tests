@@ -1,7 +1,5 @@
-import ./shapes { circle, peanut, valid }
+import ./shapes { circle, on_map, peanut, valid }
 import ./sides
-
-const ship = Point { x: 100, y: 100 }
 
 fn crossings_on_circle(x1: Int, y1: Int, x2: Int, y2: Int) -> Int? {
   shore = valid(circle(300.0))
@@ -18,21 +16,21 @@ test "a link crosses a shore squarely, or stays well away" {
 }
 
 test "the ship can reach every waypoint, by links that never graze the coast" {
-  shore = valid(peanut(100.0))
-  chart = Chart.new(shore, 2000, ship)
-  expect chart.waypoints[0].spot == ship
-  expect chart.waypoints.any(waypoint => sides.is_land(shore, waypoint.spot))
+  island = on_map(peanut(100.0))
+  chart = Chart.new(island)
+  expect chart.waypoints[0].spot == island.ship
+  expect chart.waypoints.any(waypoint => sides.is_land(island.shore, waypoint.spot))
 
   paths = chart.search(from_ship, [])
   expect every i in 0..chart.waypoints.size { paths.cost(i) is not none }
   for link in chart.links {
     leg = Segment { from: chart.waypoints[link.from].spot, to: chart.waypoints[link.to].spot }
-    expect sides.crossed_steps(shore, leg) is not none
+    expect sides.crossed_steps(island.shore, leg) is not none
   }
 }
 
 test "a path goes around what's closed, until it's reopened" {
-  var chart = Chart.new(valid(circle(300.0)), 2000, ship)
+  var chart = Chart.new(on_map(circle(300.0)))
   goal =
     chart.waypoints.find_max_by(waypoint => waypoint.spot.x + waypoint.spot.y) else panic("none")
   direct = chart.search(from_ship, []).path(goal) else panic("no path")
@@ -48,6 +46,6 @@ test "a path goes around what's closed, until it's reopened" {
 }
 
 test "no path leaves a dead end" {
-  chart = Chart.new(valid(circle(300.0)), 2000, ship)
+  chart = Chart.new(on_map(circle(300.0)))
   expect chart.search(from_ship, [0]).cost(1) is none
 }

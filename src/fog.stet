@@ -8,6 +8,7 @@ import random
 import ./chart { Chart, from_ship }
 import ./coast { Coast }
 import ./geometry { Point, Segment, square }
+import ./island { Island }
 import ./levels { Level }
 import ./shortcuts { Shortcuts }
 
@@ -44,27 +45,25 @@ pub spec fn hides(puffs: [Puff], percent: Int, shore: Coast) -> Bool {
   100 * shore.points.count(point => is_hidden(point, puffs)) >= percent * shore.points.size
 }
 
-// What the fog has to leave in sight. `markers` are the numbers of waypoints. At a level, each
-// needs a path whose count isn't too high for it.
-pub data Landmarks { width: Int, ship_radius: Int, markers: List<Int>, level: Level? = none }
-
 // Returns fog that hides at least `percent` of the coast, and closes the links that it covers.
 // Returns none if it can't hide that much. At a level, the first banks go across the shortcuts, but
-// the fog may run out before they do.
+// the fog may run out before they do. `markers` are the numbers of waypoints.
 pub fn roll_in(
-  shore: Coast,
+  island: Island,
   edit chart: Chart,
-  landmarks: Landmarks,
+  markers: [Int],
   percent: FogPercent,
+  level: Level?,
   edit rng: random.Rng,
 ) -> List<Puff>? {
-  claim if result is some(puffs) { hides(puffs, percent, shore) }
+  claim if result is some(puffs) { hides(puffs, percent, island.shore) }
 
-  var paths = try paths_to(chart, landmarks.markers, landmarks.level)
+  (shore, spots) = (island.shore, chart.spots_of(markers))
+  var paths = try paths_to(chart, markers, level)
   var puffs = List<Puff>(), in_sight = copy shore.points
   max_in_sight = shore.points.size * (100 - percent) / 100
-  full_radius = F64(landmarks.width) / 40.0 + 40.0
-  var shortcuts = landmarks.shortcuts(shore, chart, puffs)
+  full_radius = F64(island.width) / 40.0 + 40.0
+  var shortcuts = Shortcuts.new(island, puffs, spots, level)
 
   for bank in 0..max_banks {
     invariant in_sight == unhidden(shore.points, puffs)
@@ -73,9 +72,8 @@ pub fn roll_in(
     aim = shortcuts.aim(in_sight, full_radius, edit rng)
     start = if aim is some(aimed) {
       aimed.start
-    } else if landmarks.markers.get(bank) is some(marker) {
-      line = Segment { from: chart.waypoints[0].spot, to: chart.waypoints[marker].spot }
-      line.point_at(0.3 + 0.5 * rng.float())
+    } else if spots.get(bank) is some(spot) {
+      Segment { from: island.ship, to: spot }.point_at(0.3 + 0.5 * rng.float())
     } else {
       try rng.choice(in_sight)
     }
@@ -86,9 +84,10 @@ pub fn roll_in(
       proof the_rest_is_hidden(shore.points, puffs)
       if in_sight.size <= max_in_sight { return puffs }
 
-      cloud = cloud_at(x, y, cloud_radius * (0.75 + 0.4 * rng.float()), landmarks.width, edit rng)
-      if landmarks.level is not none and leaves_slit(cloud, puffs, shore) { break }
-      if not settle(cloud, edit chart, landmarks, edit paths) { break }
+      cloud = cloud_at(x, y, cloud_radius * (0.75 + 0.4 * rng.float()), island.width, edit rng)
+      if level is not none and leaves_slit(cloud, puffs, shore) { break }
+      if covers_landmark(cloud, island, spots) { break }
+      if not settle(cloud, edit chart, markers, level, edit paths) { break }
       proof clouds_add_up(shore.points, puffs, cloud)
       drop_hidden(edit in_sight, cloud)
       puffs.extend(cloud)
@@ -98,15 +97,10 @@ pub fn roll_in(
       y += 1.5 * cloud_radius * heading.sin()
     }
 
-    if aim is not none and puffs.size > puffs_before { shortcuts.update(shore, puffs) }
+    if aim is not none and puffs.size > puffs_before { shortcuts.update(island, puffs) }
   }
 
   none
-}
-
-pub fn Landmarks.shortcuts(self, shore: Coast, chart: Chart, puffs: [Puff]) -> Shortcuts {
-  spots = @markers.map(marker => chart.waypoints[marker].spot)
-  Shortcuts.new(@level, shore, @width, chart.waypoints[0].spot, @ship_radius, spots, puffs)
 }
 
 // The puzzle leaves out a step that has both ends under the fog. Returns true if the cloud would
@@ -161,29 +155,23 @@ fn cloud_at(x: F64, y: F64, radius: F64, width: Int, edit rng: random.Rng) -> Li
   })
 }
 
-// Closes the links under the cloud, and finds new paths if it has to. If the cloud would hide a
-// landmark or cut one off, this changes nothing and returns false.
+// Returns true if the cloud would come too near to the ship, or to a marker at one of these spots.
+fn covers_landmark(cloud: [Puff], island: Island, spots: [Point]) -> Bool {
+  cloud.any(puff => {
+    puff.center.is_within(puff.radius + island.ship_radius + route_clearance, island.ship)
+      or spots.any(spot => puff.center.is_within(puff.radius + marker_clearance, spot))
+  })
+}
+
+// Closes the links under the cloud, and finds new paths if it has to. If the cloud would cut a
+// marker off, this changes nothing and returns false.
 fn settle(
   cloud: [Puff],
   edit chart: Chart,
-  landmarks: Landmarks,
+  markers: [Int],
+  level: Level?,
   edit paths: List<graph.ShortestPath>,
 ) -> Bool {
-  for puff in cloud {
-    if puff.center.is_within(
-      puff.radius + landmarks.ship_radius + route_clearance,
-      chart.waypoints[0].spot,
-    )
-        or landmarks.markers.any(
-          marker => puff.center.is_within(
-            puff.radius + marker_clearance,
-            chart.waypoints[marker].spot,
-          )
-        ) {
-      return false
-    }
-  }
-
   var closed = List<Int>()
   for puff in cloud {
     closed.append(chart.close_around(puff.center, puff.radius + route_clearance))
@@ -191,7 +179,7 @@ fn settle(
 
   if paths.all(path => chart.is_open(path)) { return true }
 
-  paths = paths_to(chart, landmarks.markers, landmarks.level) else {
+  paths = paths_to(chart, markers, level) else {
     chart.reopen(closed)
     return false
   }
@@ -199,6 +187,7 @@ fn settle(
   true
 }
 
+// At a level, each marker needs a path whose count isn't too high for it.
 fn paths_to(chart: Chart, markers: [Int], level: Level? = none) -> List<graph.ShortestPath>? {
   found = chart.search(from_ship, markers, if level is none { 0 } else { crossing_toll })
   var paths = markers.filter_map(marker => found.path(marker))

@@ -1,21 +1,19 @@
-import ./growth
 import ./markers
-import ./shapes { circle, valid }
+import ./shapes { circle, grown, on_map, valid }
 
 const ship = Point { x: 130, y: 130 }
 
 test "fog hides the share that's asked for, and leaves a way to each marker" {
   var rng = random.new(each(1, 2))
   percent = each(0, 20, 45)
-  shore = growth.grow(20, edit rng) else panic("no coast")
-  width = growth.map_width(20)
-  var chart = Chart.new(shore, width, ship)
-  numbers = markers.place(shore, chart, width, 4, edit rng)?.tossed else panic("no markers")
-  landmarks = Landmarks { width, ship_radius: 100, markers: numbers }
-  puffs = roll_in(shore, edit chart, landmarks, percent, edit rng) else panic("no fog")
+  (island, clear) = grown(20, edit rng, ship)
+  var chart = copy clear
+  numbers = markers.place(island, chart, 4, edit rng)?.tossed else panic("no markers")
+  puffs = roll_in(island, edit chart, numbers, percent, none, edit rng) else panic("no fog")
 
-  hidden = shore.points.count(point => puffs.any(puff => puff.covers(point)))
-  expect percent * shore.points.size <= 100 * hidden < (percent + 5) * shore.points.size
+  points = island.shore.points
+  hidden = points.count(point => puffs.any(puff => puff.covers(point)))
+  expect percent * points.size <= 100 * hidden < (percent + 5) * points.size
   expect puffs.is_empty() == (percent == 0)
 
   for path in paths_to(chart, numbers) else panic("a marker is cut off") {
@@ -28,21 +26,22 @@ test "fog hides the share that's asked for, and leaves a way to each marker" {
 }
 
 test "the cloud that would finish a wall is left out" {
-  var chart = Chart.new(valid(circle(300.0)), 2000, ship)
+  var chart = Chart.new(on_map(circle(300.0), ship))
   goal = chart.waypoints.find_max_by(waypoint => waypoint.spot.y) else panic("no waypoints")
-  landmarks = Landmarks { width: 2000, ship_radius: 100, markers: [goal] }
   var paths = paths_to(chart, [goal]) else panic("no path")
 
   expect settle(
     [Puff { center: Point { x: 500, y: 1000 }, radius: 520 }],
     edit chart,
-    landmarks,
+    [goal],
+    none,
     edit paths,
   )
   expect not settle(
     [Puff { center: Point { x: 1500, y: 1000 }, radius: 520 }],
     edit chart,
-    landmarks,
+    [goal],
+    none,
     edit paths,
   )
   expect paths.all(path => chart.is_open(path))

@@ -3,6 +3,7 @@ import random
 import ./chart { Chart }
 import ./coast { Coast }
 import ./geometry { Distance, Point, Segment }
+import ./island { Island }
 import ./sides
 
 // Each marker is named by a letter.
@@ -28,7 +29,8 @@ spec fn is_way_out(spot: Point, edge: Point, width: Int) -> Bool {
     or (edge.x == spot.x + 1 and (edge.y == 0 or edge.y == width))
 }
 
-pub spec fn lies_deep(spot: Point, shore: Coast, width: Int) -> Bool {
+pub spec fn lies_deep(island: Island, spot: Point) -> Bool {
+  (shore, width) = (island.shore, island.width)
   every edge: Point {
     if is_way_out(spot, edge, width) {
       sides.shores_crossed(shore, Segment { from: spot, to: edge }, shore.points.size)
@@ -37,9 +39,9 @@ pub spec fn lies_deep(spot: Point, shore: Coast, width: Int) -> Bool {
   }
 }
 
-pub spec fn are_deep(numbers: [Int], chart: Chart, shore: Coast, width: Int) -> Bool {
+pub spec fn are_deep(island: Island, chart: Chart, numbers: [Int]) -> Bool {
   every number in numbers {
-    0 <= number < chart.waypoints.size and lies_deep(chart.waypoints[number].spot, shore, width)
+    0 <= number < chart.waypoints.size and lies_deep(island, chart.waypoints[number].spot)
   }
 }
 
@@ -52,21 +54,20 @@ pub data Placement { tossed: List<Int>, opposite: List<Int> }
 // `by_letter`, the first coin is A's and so on, so that no letter leans to one side either. With a
 // `reach`, the markers are no further than that from the map's middle.
 pub fn place(
-  shore: Coast,
+  island: Island,
   chart: Chart,
-  width: Int,
   count: MarkerCount,
   edit rng: random.Rng,
   by_letter: Bool = false,
   reach: Distance? = none,
 ) -> Placement? {
   claim if result is some(placement) {
-    placement.tossed.size == count and are_deep(placement.tossed, chart, shore, width)
+    placement.tossed.size == count and are_deep(island, chart, placement.tossed)
   }
 
   wanted = max(count * candidates_per_marker, min_candidates)
-  deep = deep_waypoints(shore, chart, width, wanted, reach, edit rng)
-  var candidates = by_side(shore, chart, deep)
+  deep = deep_waypoints(island, chart, wanted, reach, edit rng)
+  var candidates = by_side(island.shore, chart, deep)
   if by_letter { candidates.band_ends = band_ends(chart, deep, count) }
 
   for toss_number in 0..max_tosses {
@@ -74,8 +75,9 @@ pub fn place(
     invariant every number in candidates.at_sea { deep.has(number) }
 
     tosses = List.filled_by(count, _ => rng.chance(0.5))
-    if spread_out(chart, width, candidates, tosses) is some(tossed)
-        and spread_out(chart, width, candidates, tosses.map(toss => not toss)) is some(opposite) {
+    if spread_out(chart, island.width, candidates, tosses) is some(tossed)
+        and spread_out(chart, island.width, candidates, tosses.map(toss => not toss))
+          is some(opposite) {
       return Placement { tossed, opposite }
     }
 
@@ -150,26 +152,25 @@ fn is_apart(chart: Chart, number: Int, others: [Int], spacing: Distance) -> Bool
 
 // Draws up to `count` waypoints that have room for a marker, and lie deep in the folds.
 fn deep_waypoints(
-  shore: Coast,
+  island: Island,
   chart: Chart,
-  width: Int,
   count: Int,
   reach: Distance?,
   edit rng: random.Rng,
 ) -> List<Int> {
-  claim are_deep(result, chart, shore, width)
+  claim are_deep(island, chart, result)
 
   var numbers = List.filled_by(chart.waypoints.size, number => number)
   rng.shuffle(edit numbers)
 
-  middle = Point { x: width / 2, y: width / 2 }
+  middle = Point { x: island.width / 2, y: island.width / 2 }
   var deep = List<Int>()
   for number in numbers {
     waypoint = chart.waypoints[number]
     if reach is some(distance) and not waypoint.spot.is_within(distance, middle) { continue }
 
     // `room` is measured to the coast's points, and a step between two can be a little nearer.
-    if waypoint.room > marker_room and is_deep(shore, width, waypoint.spot) { deep.push(number) }
+    if waypoint.room > marker_room and is_deep(island, waypoint.spot) { deep.push(number) }
     if deep.size == count { break }
   }
 
@@ -182,9 +183,10 @@ fn min_depth(width: Int) -> Int { max(2, width / (8 * coast.channel_width)) }
 
 // Looks toward each corner of the map, and at each of its edges. Those lines are off square by one,
 // since a level one would nearly always go through some point of the coast, and have no count.
-fn is_deep(shore: Coast, width: Int, spot: Point) -> Bool {
-  claim if result { lies_deep(spot, shore, width) }
+fn is_deep(island: Island, spot: Point) -> Bool {
+  claim if result { lies_deep(island, spot) }
 
+  Island { shore, width, .. } = island
   for x in [0, spot.x + 1, width] {
     for y in [0, spot.y + 1, width] {
       if 0 < x < width and 0 < y < width { continue }

@@ -2,7 +2,8 @@
 import ./coast { Coast }
 import ./fog { Puff }
 import ./geometry { Point, Segment, scaled_squared_distance, square }
-import ./growth { MapSize }
+import ./growth
+import ./island { Island, ship_radius_for }
 import ./levels { Level }
 import ./markers
 import ./recipe { Recipe }
@@ -20,57 +21,55 @@ pub data Marker { spot: Point, is_ashore: Bool, route: List<Point>, crossings: L
 // The sheets take the size of the frame and of the ship from `recipe`.
 pub type Puzzle {
   pub readonly recipe: Recipe,
-  pub readonly shore: Coast,
-  pub readonly ship: Point,
+  pub readonly island: Island,
   pub readonly puffs: List<Puff>,
   pub readonly markers: List<Marker>,
 }
-  claim not is_inside(@shore, @ship)
-  claim is_framed(@shore.points, @recipe.size)
-  claim is_ship_in_sight(@ship, @recipe.size, @shore, @puffs)
-  claim every marker in @markers { is_framed(marker.route, @recipe.size) }
-  claim every marker in @markers { can_be_decided(marker, @shore, @ship, @puffs) }
-  claim every marker in @markers { is_answered(marker, @shore, @ship) }
+  claim @island.has_size(@recipe.size)
+  claim not is_inside(@island.shore, @island.ship)
+  claim is_framed(@island.shore.points, @island.width)
+  claim is_ship_in_sight(@island, @puffs)
+  claim every marker in @markers { is_framed(marker.route, @island.width) }
+  claim every marker in @markers { can_be_decided(@island, @puffs, marker) }
+  claim every marker in @markers { is_answered(@island, marker) }
   claim are_easy_to_follow(@markers)
   claim if @recipe.level is some(level) {
-    every marker in @markers {
-      is_at_level(marker, level, @recipe.size, @shore, @ship, @puffs)
-    }
+    every marker in @markers { is_at_level(@island, @puffs, marker, level) }
   }
 
 // The marker is clearly off the shoreline, and a route leads to it from the ship without going near
 // the fog or grazing the coast.
-spec fn can_be_decided(marker: Marker, shore: Coast, ship: Point, puffs: [Puff]) -> Bool {
-  marker.route.first() == ship
+spec fn can_be_decided(island: Island, puffs: [Puff], marker: Marker) -> Bool {
+  marker.route.first() == island.ship
     and marker.route.last() == marker.spot
     and marker.route.size >= 2
-    and is_off_shoreline(marker.spot, shore)
+    and is_off_shoreline(marker.spot, island.shore)
     and avoids_fog(marker.route, puffs)
     and every i in 1..marker.route.size {
-      sides.never_grazes(shore, leg_to(marker.route, i), shore.points.size)
+      sides.never_grazes(island.shore, leg_to(marker.route, i), island.shore.points.size)
     }
 }
 
 // The count is the route's true one, and it's odd exactly when the ends are on opposite sides.
-spec fn is_answered(marker: Marker, shore: Coast, ship: Point) -> Bool {
-  marker.crossings.size == sides.route_count(shore, marker.route, marker.route.size - 1)
+spec fn is_answered(island: Island, marker: Marker) -> Bool {
+  marker.crossings.size == sides.route_count(island.shore, marker.route, marker.route.size - 1)
     and (marker.crossings.size % 2 == 1)
-      == (is_inside(shore, ship) != is_inside(shore, marker.spot))
-    and marker.is_ashore == is_inside(shore, marker.spot)
+      == (is_inside(island.shore, island.ship) != is_inside(island.shore, marker.spot))
+    and marker.is_ashore == is_inside(island.shore, marker.spot)
 }
 
-fn is_in_frame(point: Point, margin: Int, size: MapSize) -> Bool {
-  margin <= min(point.x, point.y) and max(point.x, point.y) <= growth.map_width(size) - margin
+fn is_in_frame(point: Point, margin: Int, width: Int) -> Bool {
+  margin <= min(point.x, point.y) and max(point.x, point.y) <= width - margin
 }
 
-fn is_framed(points: [Point], size: MapSize) -> Bool {
-  points.all(point => is_in_frame(point, frame_margin, size))
+fn is_framed(points: [Point], width: Int) -> Bool {
+  points.all(point => is_in_frame(point, frame_margin, width))
 }
 
 // The ship's whole picture is on the map. It hides none of the coast, and the fog stays off it.
-fn is_ship_in_sight(ship: Point, size: MapSize, shore: Coast, puffs: [Puff]) -> Bool {
-  radius = ship_radius(size)
-  is_in_frame(ship, radius, size)
+fn is_ship_in_sight(island: Island, puffs: [Puff]) -> Bool {
+  Island { shore, width, ship, ship_radius: radius } = island
+  is_in_frame(ship, radius, width)
     and puffs.all(
       puff => not ship.is_within(puff.radius + radius + fog.route_clearance, puff.center)
     )
@@ -111,39 +110,22 @@ fn leaves_dots_clear(marker: Marker, dots: [Point]) -> Bool {
   }
 }
 
-spec fn is_at_level(
-  marker: Marker,
-  level: Level,
-  size: MapSize,
-  shore: Coast,
-  ship: Point,
-  puffs: [Puff],
-) -> Bool {
+spec fn is_at_level(island: Island, puffs: [Puff], marker: Marker, level: Level) -> Bool {
   level.least <= marker.crossings.size <= level.most
-    and ways.has_no_shortcut(marker.spot, level.fewest, shore, growth.map_width(size), ship, puffs)
+    and ways.has_no_shortcut(island, puffs, marker.spot, level.fewest)
     and if level.bars_ruler {
-      every goal in ruler.goals(growth.map_width(size), ship, ship_radius(size)) {
-        ruler.is_screened(marker.spot, goal, puffs)
-      }
+      every goal in ruler.goals(island) { ruler.is_screened(marker.spot, goal, puffs) }
     }
 }
 
-fn meets(
-  level: Level,
-  size: MapSize,
-  shore: Coast,
-  ship: Point,
-  puffs: [Puff],
-  all: [Marker],
-) -> Bool {
+fn meets(island: Island, puffs: [Puff], all: [Marker], level: Level) -> Bool {
   claim if result {
-    every marker in all { is_at_level(marker, level, size, shore, ship, puffs) }
+    every marker in all { is_at_level(island, puffs, marker, level) }
   }
 
-  (width, spots) = (growth.map_width(size), all.map(marker => marker.spot))
-  goals = ruler.goals(width, ship, ship_radius(size))
+  (spots, goals) = (all.map(marker => marker.spot), ruler.goals(island))
   all.all(marker => level.counts().has(marker.crossings.size))
-    and ways.are_guarded(spots, level.fewest, shore, width, ship, puffs)
+    and ways.are_guarded(island, puffs, spots, level.fewest)
     and (not level.bars_ruler
       or spots.all(spot => ruler.clear_lines(spot, goals, puffs).is_empty()))
 }
@@ -152,25 +134,26 @@ fn meets(
 // route is one that a reader could count along, and the level is met.
 pub fn Puzzle.checked(
   recipe: Recipe,
-  take shore: Coast,
-  ship: Point,
+  take island: Island,
   take puffs: List<Puff>,
   planned: [List<Point>],
 ) -> Puzzle? {
+  require island.has_size(recipe.size)
   claim if result is some(puzzle) {
     puzzle.recipe == recipe
-      and puzzle.shore == old shore
+      and puzzle.island == old island
       and puzzle.puffs == old puffs
       and puzzle.markers.size == planned.size
       and every i in 0..planned.size { planned[i].last() == puzzle.markers[i].spot }
   }
 
-  if sides.is_land(shore, ship) or not is_framed(shore.points, recipe.size) { return none }
-  if not is_ship_in_sight(ship, recipe.size, shore, puffs) { return none }
+  Island { shore, width, ship, .. } = island
+  if sides.is_land(shore, ship) or not is_framed(shore.points, width) { return none }
+  if not is_ship_in_sight(island, puffs) { return none }
 
   var answered = List<Marker>()
   for route in planned {
-    if route.size < 2 or route[0] != ship or not is_framed(route, recipe.size) { return none }
+    if route.size < 2 or route[0] != ship or not is_framed(route, width) { return none }
     spot = route[route.size - 1]
     if not is_off_shoreline(spot, shore) or not avoids_fog(route, puffs) { return none }
     crossings = try sides.crossings(shore, route)
@@ -178,11 +161,9 @@ pub fn Puzzle.checked(
   }
 
   if not are_easy_to_follow(answered) { return none }
-  if recipe.level is some(level) and not meets(level, recipe.size, shore, ship, puffs, answered) {
-    return none
-  }
+  if recipe.level is some(level) and not meets(island, puffs, answered, level) { return none }
 
-  Puzzle { recipe, shore, ship, puffs, markers: answered }
+  Puzzle { recipe, island, puffs, markers: answered }
 }
 
 // Wherever a reader stops along a route, they're outside every puff of fog, with room to spare.
@@ -213,19 +194,22 @@ pub proof fn no_shore_runs_under_a_marker(
   part: Int,
   whole: Int,
 ) {
-  require made.markers.has(marker), 0 <= i < made.shore.points.size, whole > 0, 0 <= part <= whole
-  claim scaled_squared_distance(made.shore.step(i), part, whole, marker.spot)
+  require made.markers.has(marker),
+    0 <= i < made.island.shore.points.size,
+    whole > 0,
+    0 <= part <= whole
+  claim scaled_squared_distance(made.island.shore.step(i), part, whole, marker.spot)
     >= square(48) * square(whole)
 
-  prove is_off_shoreline(marker.spot, made.shore)
+  prove is_off_shoreline(marker.spot, made.island.shore)
 
-  geometry.no_point_comes_closer(made.shore.step(i), marker.spot, 48, part, whole)
+  geometry.no_point_comes_closer(made.island.shore.step(i), marker.spot, 48, part, whole)
 }
 
 // Nothing that a reader needs is cut off by the frame, which runs from 0 to the map's width.
 pub proof fn nothing_leaves_the_frame(made: Puzzle, marker: Marker, point: Point) {
   require made.markers.has(marker)
-  require made.shore.points.has(point) or marker.route.has(point) or point == marker.spot
+  require made.island.shore.points.has(point) or marker.route.has(point) or point == marker.spot
 
   spec width = growth.map_width(made.recipe.size)
   claim 40 <= point.x <= width - 40 and 40 <= point.y <= width - 40
@@ -234,15 +218,15 @@ pub proof fn nothing_leaves_the_frame(made: Puzzle, marker: Marker, point: Point
 // There's clear water between the ship's picture and every puff of fog.
 pub proof fn no_fog_touches_the_ship(made: Puzzle, puff: Puff) {
   require made.puffs.has(puff)
-  claim square(made.ship.x - puff.center.x) + square(made.ship.y - puff.center.y)
-    >= square(ship_radius(made.recipe.size) + puff.radius + 55)
+  claim square(made.island.ship.x - puff.center.x) + square(made.island.ship.y - puff.center.y)
+    >= square(ship_radius_for(made.recipe.size) + puff.radius + 55)
 }
 
 // The numbers here and below are written apart from the table, so that one slip can't change both.
 pub proof fn counts_are_in_range(made: Puzzle, marker: Marker) {
   require made.markers.has(marker)
 
-  spec count = sides.route_count(made.shore, marker.route, marker.route.size - 1)
+  spec count = sides.route_count(made.island.shore, marker.route, marker.route.size - 1)
   claim marker.crossings.size == count
   claim if made.recipe.level == :easy { 2 <= count <= 7 }
   claim if made.recipe.level == :medium { 2 <= count <= 11 }
@@ -252,9 +236,9 @@ pub proof fn counts_are_in_range(made: Puzzle, marker: Marker) {
 // However a reader goes from the ship or the frame to a marker, they cross the level's shores.
 pub proof fn no_way_is_too_easy(made: Puzzle, marker: Marker, way: List<Point>) {
   require made.markers.has(marker), way.last() == marker.spot
-  require ways.is_way(way, growth.map_width(made.recipe.size), made.ship, made.puffs)
+  require ways.is_way(made.island, made.puffs, way)
 
-  spec crossed = ways.changes_of_side(made.shore, way, way.size - 1)
+  spec crossed = ways.changes_of_side(made.island.shore, way, way.size - 1)
   claim if made.recipe.level == :medium { crossed >= 2 }
   claim if made.recipe.level == :hard { crossed >= 4 }
 }
@@ -273,15 +257,16 @@ spec fn is_on_square(x: Int, y: Int, scale: Int, left: Int, top: Int, width: Int
 // any point of the square around the ship's picture.
 pub proof fn no_ruler_gets_through(made: Puzzle, marker: Marker, x: Int, y: Int, scale: Int) {
   spec width = growth.map_width(made.recipe.size)
-  spec radius = ship_radius(made.recipe.size)
+  spec radius = ship_radius_for(made.recipe.size)
+  spec ship = made.island.ship
 
   require made.recipe.level == :hard, made.markers.has(marker), scale > 0
   require is_on_square(x, y, scale, 0, 0, width)
-    or is_on_square(x, y, scale, made.ship.x - radius, made.ship.y - radius, 2 * radius)
+    or is_on_square(x, y, scale, ship.x - radius, ship.y - radius, 2 * radius)
 
   claim any puff in made.puffs { ruler.runs_into(marker.spot, x, y, scale, puff) }
 
-  spec goals = ruler.goals(width, made.ship, radius)
+  spec goals = ruler.goals(made.island)
   prove any goal in goals { ruler.is_on(goal, x, y, scale) }
   prove every goal in goals {
     if ruler.is_on(goal, x, y, scale) {
@@ -298,6 +283,3 @@ pub proof fn no_ruler_gets_through(made: Puzzle, marker: Marker, x: Int, y: Int,
 pub proof fn odd_means_ashore(made: Puzzle) {
   claim every marker in made.markers { marker.is_ashore == (marker.crossings.size % 2 == 1) }
 }
-
-// The ship is drawn within this distance of its spot.
-pub fn ship_radius(size: MapSize) -> Int { 70 + 2 * size }

@@ -1,14 +1,17 @@
 import ./search
 import ./shapes { circle, valid }
 
-// This map is 2040 wide, and the ship's picture reaches 102 from its spot.
 const plain = Recipe { seed: 0, size: 16, markers: 1, fog: 0 }
 const ship = Point { x: 110, y: 1001 }
 const middle = Point { x: 1000, y: 1002 }
 const far_side = Point { x: 1900, y: 1004 }
 
+fn round_island(radius: F64, start: Point = ship) -> Island {
+  Island { shore: valid(circle(radius)), width: 2040, ship: start, ship_radius: 102 }
+}
+
 fn on_round_island(start: Point, take puffs: List<Puff>, planned: [List<Point>]) -> Puzzle? {
-  Puzzle.checked(plain, valid(circle(300.0)), start, puffs, planned)
+  Puzzle.checked(plain, round_island(300.0, start), puffs, planned)
 }
 
 test "one crossing leads ashore, and two lead back to sea" {
@@ -57,8 +60,8 @@ test "a coast, a route or a marker that's too near the frame is refused" {
   }
 
   corner_ship = Point { x: 110, y: 110 }
-  expect Puzzle.checked(plain, valid(circle(955.0)), corner_ship, [], []) is not none
-  expect Puzzle.checked(plain, valid(circle(965.0)), corner_ship, [], []) is none
+  expect Puzzle.checked(plain, round_island(955.0, corner_ship), [], []) is not none
+  expect Puzzle.checked(plain, round_island(965.0, corner_ship), [], []) is none
 }
 
 test "a ship is refused if its picture is off the map, over the coast or near the fog" {
@@ -72,7 +75,7 @@ test "a ship is refused if its picture is off the map, over the coast or near th
 }
 
 test "a count that's outside the level's range is refused" {
-  (recipe, shore) = (Recipe { ..plain, level: :easy }, valid(circle(300.0)))
+  (recipe, island) = (Recipe { ..plain, level: :easy }, round_island(300.0))
   for count in 1..=8 {
     // The route spirals in and out of the island.
     var route: List<Point> = [ship]
@@ -81,31 +84,29 @@ test "a count that's outside the level's range is refused" {
       route.push(Point.nearest(1000.0 + radius * angle.cos(), 1000.0 + radius * angle.sin()))
     }
 
-    expect Puzzle.checked(plain, shore, ship, [], [route])?.markers[0].crossings.size == count
-    expect (Puzzle.checked(recipe, shore, ship, [], [route]) is not none) == (2 <= count <= 7)
+    expect Puzzle.checked(plain, island, [], [route])?.markers[0].crossings.size == count
+    expect (Puzzle.checked(recipe, island, [], [route]) is not none) == (2 <= count <= 7)
   }
 }
 
 test "at medium, a marker that the open sea reaches is refused, whatever its route's count" {
-  (shore, planned) = (valid(circle(300.0)), [ship, far_side])
-  expect Puzzle.checked(Recipe { ..plain, level: :easy }, shore, ship, [], [planned]) is not none
-  expect Puzzle.checked(Recipe { ..plain, level: :medium }, shore, ship, [], [planned]) is none
+  (island, planned) = (round_island(300.0), [ship, far_side])
+  expect Puzzle.checked(Recipe { ..plain, level: :easy }, island, [], [planned]) is not none
+  expect Puzzle.checked(Recipe { ..plain, level: :medium }, island, [], [planned]) is none
 }
 
 test "at hard, a marker that a ruler reaches is refused, though no way to it is too short" {
   set_time_limit(120s)
   made = search.make(Recipe { seed: 1, size: 22, markers: 1, fog: 50, level: :hard })
-  (marker, width) = (made.markers[0], growth.map_width(22))
+  marker = made.markers[0]
 
   // The fog is lifted a puff at a time, wherever that doesn't open a way.
   var puffs = copy made.puffs
   for puff in made.puffs {
     fewer = puffs.filter(other => other != puff)
-    if ways.shortcuts(made.shore, width, made.ship, fewer, [marker.spot], 4).is_empty() {
-      puffs = fewer
-    }
+    if ways.shortcuts(made.island, fewer, [marker.spot], 4).is_empty() { puffs = fewer }
   }
 
-  expect Puzzle.checked(made.recipe, made.shore, made.ship, made.puffs, [marker.route]) is not none
-  expect Puzzle.checked(made.recipe, made.shore, made.ship, puffs, [marker.route]) is none
+  expect Puzzle.checked(made.recipe, made.island, made.puffs, [marker.route]) is not none
+  expect Puzzle.checked(made.recipe, made.island, puffs, [marker.route]) is none
 }

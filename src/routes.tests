@@ -1,8 +1,5 @@
 import random
-import ./growth
-import ./shapes { peanut, valid }
-
-const ship = Point { x: 100, y: 100 }
+import ./shapes { grown, on_map, peanut }
 
 fn nearest_waypoint(chart: Chart, x: Int, y: Int) -> Int {
   chart.waypoints.find_min_by(waypoint => waypoint.spot.squared_distance(Point { x, y }))
@@ -10,7 +7,8 @@ fn nearest_waypoint(chart: Chart, x: Int, y: Int) -> Int {
 }
 
 test "routes run from the ship to their markers, and never rejoin once they part" {
-  var chart = Chart.new(valid(peanut(100.0)), 2000, ship)
+  island = on_map(peanut(100.0))
+  var chart = Chart.new(island)
   markers = [(600, 900), (1400, 1100), (1000, 1000), (1900, 1900)].map(
     at => nearest_waypoint(chart, at.0, at.1)
   )
@@ -18,7 +16,7 @@ test "routes run from the ship to their markers, and never rejoin once they part
 
   expect routes.size == markers.size
   for i, route in routes {
-    expect route.first() == ship and route.last() == chart.waypoints[markers[i]].spot
+    expect route.first() == island.ship and route.last() == chart.waypoints[markers[i]].spot
     for at, spot in route {
       for other in routes {
         if other.find(spot) is some(shared) { expect other[..shared] == route[..at] }
@@ -30,7 +28,7 @@ test "routes run from the ship to their markers, and never rejoin once they part
 }
 
 test "a marker that's cut off has no route" {
-  var chart = Chart.new(valid(peanut(100.0)), 2000, ship)
+  var chart = Chart.new(on_map(peanut(100.0)))
   marker = nearest_waypoint(chart, 1400, 1000)
   _ = chart.close_around(chart.waypoints[marker].spot, 50)
   expect plan(edit chart, [marker]) is none
@@ -53,8 +51,7 @@ fn count_of(shore: Coast, route: [Point]) -> Int {
 
 test "routes go out of their way to keep their counts in range" {
   var rng = random.new(1)
-  shore = growth.grow(16, edit rng) else panic("no coast")
-  clear = Chart.new(shore, growth.map_width(16), ship)
+  (island, clear) = grown(16, edit rng)
   markers = [(420, 420), (1500, 700), (1000, 1000), (1300, 1500)].map(
     at => nearest_waypoint(clear, at.0, at.1)
   )
@@ -63,29 +60,29 @@ test "routes go out of their way to keep their counts in range" {
     var chart = copy clear
     counts = Counts { least, most }
     direct = plan(edit chart, markers) else panic("no routes")
-    expect not direct.all(route => counts.has(count_of(shore, route)))
+    expect not direct.all(route => counts.has(count_of(island.shore, route)))
 
     chart = copy clear
-    routes = untangled(shore, edit chart, markers, counts) else panic("no routes")
+    routes = untangled(island.shore, edit chart, markers, counts) else panic("no routes")
     expect routes.map(route => route.last()) == direct.map(route => route.last())
-    expect routes.all(route => least <= count_of(shore, route) <= most)
+    expect routes.all(route => least <= count_of(island.shore, route) <= most)
   }
 }
 
 test "a marker on land has no route that crosses no shore" {
-  shore = valid(peanut(100.0))
-  var chart = Chart.new(shore, 2000, ship)
+  island = on_map(peanut(100.0))
+  var chart = Chart.new(island)
   marker = nearest_waypoint(chart, 1400, 1000)
-  expect untangled(shore, edit chart, [marker], Counts { least: 0, most: 0 }) is none
-  expect untangled(shore, edit chart, [marker], Counts { least: 0, most: 1 }) is not none
+  expect untangled(island.shore, edit chart, [marker], Counts { least: 0, most: 0 }) is none
+  expect untangled(island.shore, edit chart, [marker], Counts { least: 0, most: 1 }) is not none
 }
 
 test "a route to the open sea takes in some land if its count would be too low" {
-  shore = valid(peanut(100.0))
-  var chart = Chart.new(shore, 2000, ship)
+  island = on_map(peanut(100.0))
+  var chart = Chart.new(island)
   marker = nearest_waypoint(chart, 1000, 1500)
   expect count_of(
-    shore,
+    island.shore,
     (plan(edit chart, [marker], Counts { least: 4, most: 7 }) else panic("no route"))[0],
   ) == 4
 }

@@ -3,6 +3,7 @@ part proofs/ruler
 
 import ./fog { Puff }
 import ./geometry { Distance, Point, Segment, scaled_squared_distance, scaled_x, scaled_y, square }
+import ./island { Island }
 
 // Lines are tried to points this far apart, and each has to go `bite` deep into a puff. That's more
 // than half the stride, so the lines between them run into the fog as well.
@@ -11,7 +12,8 @@ const bite = 10
 
 // The sides of the map's frame, and of a square around the ship, which any line to its picture
 // crosses. Each runs to the right or down.
-pub fn goals(width: Int, ship: Point, ship_radius: Int) -> List<Segment> {
+pub fn goals(island: Island) -> List<Segment> {
+  Island { width, ship, ship_radius, .. } = island
   berth = sides_of(ship.x - ship_radius, ship.y - ship_radius, 2 * ship_radius)
   sides_of(0, 0, width)[..] + berth[..]
 }

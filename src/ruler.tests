@@ -1,4 +1,5 @@
 import math { tau }
+import ./shapes { circle, on_map }
 
 const spot = Point { x: 1000, y: 1000 }
 const ship = Point { x: 130, y: 1870 }
@@ -16,7 +17,7 @@ fn ring(turn: F64) -> List<Puff> {
 
 test "a ring of fog blocks every line, and a slit in it is found at any angle" {
   turn = tau * F64(each(0..90)) / 90.0
-  all = goals(2000, ship, 100)
+  all = goals(on_map(circle(300.0), ship))
   expect clear_lines(spot, all, ring(turn)).is_empty()
 
   // These two puffs only just fail to meet.
@@ -27,7 +28,7 @@ test "a ring of fog blocks every line, and a slit in it is found at any angle" {
 
 test "fog that's behind the ship, or beyond the frame, blocks no line to it" {
   behind = [Puff { center: Point { x: 0, y: 2300 }, radius: 290 }]
-  all = goals(2000, ship, 100)
+  all = goals(on_map(circle(300.0), ship))
   for sides in [all[..4], all[4..]] {
     expect clear_lines(spot, sides, behind) == clear_lines(spot, sides, [])
   }

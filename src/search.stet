@@ -2,14 +2,14 @@
 // rolls of the fog around each set.
 import random
 import ./chart { Chart }
-import ./coast { Coast }
 import ./fog { Puff }
 import ./geometry { Distance, Point }
-import ./growth
+import ./island { Island }
 import ./markers
-import ./puzzle { Puzzle, ship_radius }
+import ./puzzle { Puzzle }
 import ./recipe { Recipe, max_attempts }
 import ./routes
+import ./shortcuts { Shortcuts }
 
 const max_fog_rolls = 3
 
@@ -29,13 +29,11 @@ fn further(a: Problem, b: Problem) -> Problem {
 spec fn follows(made: Puzzle, recipe: Recipe) -> Bool {
   made.recipe == recipe
     and made.markers.size == recipe.markers
-    and fog.hides(made.puffs, recipe.fog, made.shore)
+    and fog.hides(made.puffs, recipe.fog, made.island.shore)
 }
 
 spec fn has_deep_markers(made: Puzzle) -> Bool {
-  every marker in made.markers {
-    markers.lies_deep(marker.spot, made.shore, growth.map_width(made.recipe.size))
-  }
+  every marker in made.markers { markers.lies_deep(made.island, marker.spot) }
 }
 
 // If one island has no room for the markers, the fog and the routes, this grows another. If none
@@ -72,19 +70,14 @@ fn attempt(recipe: Recipe, edit rng: random.Rng) -> Puzzle {
     any mark_out returned made { made == result }
   }
 
-  shore = growth.grow(recipe.size, edit rng) else fail Problem.no_coast
-  width = growth.map_width(recipe.size)
-
-  // The island is rounded, so there's always open sea in the map's corners.
-  inset = ship_radius(recipe.size) + 25
-  ship = Point { x: inset, y: width - inset }
-  chart = Chart.new(shore, width, ship)
+  island = Island.grow(recipe.size, edit rng) else fail Problem.no_coast
+  chart = Chart.new(island)
 
   // The outermost spots are seldom worth a try, if every line from them has to be blocked.
   first_round = if recipe.level?.bars_ruler == true { 1 } else { 0 }
   var furthest = Problem.crowded
   for round in first_round..if recipe.level is none { 1 } else { max_placements } {
-    return mark_out(recipe, shore, chart, ship, reach_in(round, width), edit rng) catch problem {
+    return mark_out(recipe, island, chart, reach_in(round, island.width), edit rng) catch problem {
       furthest = further(furthest, problem)
       continue
     }
@@ -102,9 +95,8 @@ fn reach_in(round: Int, width: Int) -> Distance? {
 // Adds the markers, the fog and the routes to an island.
 fn mark_out(
   recipe: Recipe,
-  shore: Coast,
+  island: Island,
   chart: Chart,
-  ship: Point,
   reach: Distance?,
   edit rng: random.Rng,
 ) -> Puzzle {
@@ -117,18 +109,17 @@ fn mark_out(
     }
   }
 
-  width = growth.map_width(recipe.size)
   by_letter = recipe.level is not none
-  placement = markers.place(shore, chart, width, recipe.markers, edit rng, by_letter, reach)
+  placement = markers.place(island, chart, recipe.markers, edit rng, by_letter, reach)
     else fail Problem.crowded
 
-  layout = lay_out(placement.tossed, recipe, shore, chart, edit rng)
+  layout = lay_out(placement.tossed, recipe, island, chart, edit rng)
 
   // Fog and routes fit more easily around one side's markers. So an island is only kept if the
   // opposite toss would have made a puzzle too, and then keeping it doesn't favor either answer.
-  _ = lay_out(placement.opposite, recipe, shore, chart, edit rng)
+  _ = lay_out(placement.opposite, recipe, island, chart, edit rng)
 
-  Puzzle.checked(recipe, shore, ship, layout.puffs, layout.planned)
+  Puzzle.checked(recipe, island, layout.puffs, layout.planned)
     else panic("the plan broke one of the puzzle's rules")
 }
 
@@ -139,23 +130,16 @@ type Layout { puffs: List<Puff>, planned: List<List<Point>> }
 fn lay_out(
   numbers: [Int],
   recipe: Recipe,
-  shore: Coast,
+  island: Island,
   clear: Chart,
   edit rng: random.Rng,
 ) -> Layout {
   claim if succeeds {
-    fog.hides(result.puffs, recipe.fog, shore)
+    fog.hides(result.puffs, recipe.fog, island.shore)
       and routes.lead_to(result.planned, numbers, clear.waypoints)
   }
 
   var furthest = Problem.too_much_fog
-  width = growth.map_width(recipe.size)
-  landmarks = fog.Landmarks {
-    width,
-    ship_radius: ship_radius(recipe.size),
-    markers: numbers,
-    level: recipe.level,
-  }
 
   for _ in 0..max_fog_rolls {
     var chart = copy clear
@@ -167,14 +151,16 @@ fn lay_out(
       )
     }
 
-    puffs = fog.roll_in(shore, edit chart, landmarks, recipe.fog, edit rng) else continue
+    puffs =
+      fog.roll_in(island, edit chart, numbers, recipe.fog, recipe.level, edit rng) else continue
 
-    if not landmarks.shortcuts(shore, chart, puffs).are_blocked() {
+    if not Shortcuts.new(island, puffs, chart.spots_of(numbers), recipe.level).are_blocked() {
       furthest = further(furthest, :too_easy)
       continue
     }
 
-    if routes.untangled(shore, edit chart, numbers, recipe.level?.counts()) is some(planned) {
+    if routes.untangled(island.shore, edit chart, numbers, recipe.level?.counts())
+        is some(planned) {
       return Layout { puffs, planned }
     }
 

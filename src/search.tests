@@ -31,10 +31,10 @@ test "a crowded map at a level still has room for its letters" {
 
 // The number of a puzzle's markers that another's key gives the right color, if it's scaled to fit.
 fn spoiled(asked: Puzzle, key: Puzzle) -> Int {
-  (from, to) = (growth.map_width(asked.recipe.size), growth.map_width(key.recipe.size))
+  (from, to) = (asked.island.width, key.island.width)
   asked.markers.count(marker => {
     spot = Point { x: marker.spot.x * to / from, y: marker.spot.y * to / from }
-    sides.is_land(key.shore, spot) == marker.is_ashore
+    sides.is_land(key.island.shore, spot) == marker.is_ashore
   })
 }
 

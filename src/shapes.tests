@@ -1,7 +1,11 @@
-// Hand-made curves for tests.
+// Curves and islands for tests.
 import math { tau }
+import random
+import ./chart { Chart }
 import ./coast { Coast }
 import ./geometry { Point }
+import ./growth { MapSize }
+import ./island { Island }
 
 // Walks a curve that closes as its parameter goes from 0 to tau, in even steps of about 12.
 pub fn outline(position: fn(F64) -> (F64, F64)) -> List<Point> {
@@ -34,3 +38,18 @@ pub fn peanut(waist: F64) -> List<Point> {
 }
 
 pub fn valid(take points: List<Point>) -> Coast { Coast.of(points) else panic("not a valid coast") }
+
+const corner = Point { x: 100, y: 100 }
+
+// Puts a hand-made curve on a map that's 2000 wide.
+pub fn on_map(take points: List<Point>, ship: Point = corner) -> Island {
+  Island { shore: valid(points), width: 2000, ship, ship_radius: 100 }
+}
+
+// Grows an island, and charts it.
+pub fn grown(size: MapSize, edit rng: random.Rng, ship: Point = corner) -> (Island, Chart) {
+  shore = growth.grow(size, edit rng) else panic("no coast")
+  island = Island { shore, width: growth.map_width(size), ship, ship_radius: 100 }
+  chart = Chart.new(island)
+  (island, chart)
+}

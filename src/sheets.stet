@@ -4,6 +4,7 @@ import ./coast { Coast }
 import ./fog { Puff }
 import ./geometry { Point }
 import ./growth
+import ./island { ship_radius_for }
 import ./markers { marker_radius }
 import ./puzzle { Puzzle }
 import ./recipe { Recipe }
@@ -66,7 +67,7 @@ pub fn puzzle_sheet(made: Puzzle, wants_tally: Bool = false) -> Text {
   claim before tally_line(ashore, count) {
     count == made.markers.size
       and ashore == made.markers.count(marker => marker.is_ashore)
-      and ashore == made.markers.count(marker => sides.is_inside(made.shore, marker.spot))
+      and ashore == made.markers.count(marker => sides.is_inside(made.island.shore, marker.spot))
   }
 
   // It never settles an answer: any marker could be one of those ashore, or one of the rest.
@@ -77,8 +78,8 @@ pub fn puzzle_sheet(made: Puzzle, wants_tally: Bool = false) -> Text {
   spots = marker_spots(made)
   question_sheet(
     made.recipe,
-    stretches_in_sight(made.shore, made.puffs),
-    made.ship,
+    stretches_in_sight(made.island.shore, made.puffs),
+    made.island.ship,
     made.puffs,
     spots,
     if wants_tally { tally_of(made) } else { none },
@@ -104,9 +105,9 @@ fn marker_spots(made: Puzzle) -> List<Point> { made.markers.map(marker => marker
 // their routes and the coast under the fog may be. A tally adds only its total, and one that's left
 // out doesn't tell all ashore from all at sea.
 pub proof fn keeps_its_answers_hidden(a: Puzzle, b: Puzzle, wants_tally: Bool) {
-  require a.recipe == b.recipe, a.ship == b.ship, a.puffs == b.puffs
+  require a.recipe == b.recipe, a.island.ship == b.island.ship, a.puffs == b.puffs
   require marker_spots(a) == marker_spots(b)
-  require stretches_in_sight(a.shore, a.puffs) == stretches_in_sight(b.shore, b.puffs)
+  require stretches_in_sight(a.island.shore, a.puffs) == stretches_in_sight(b.island.shore, b.puffs)
   require not wants_tally or tally_of(a) == tally_of(b)
   claim if puzzle_sheet(a, wants_tally) returns first {
     if puzzle_sheet(b, wants_tally) returns second { first == second }
@@ -152,11 +153,11 @@ pub fn key_sheet(made: Puzzle) -> Text {
 
   map: Html = """
     <rect width="100%" height="100%" fill="{sea_color}"/>
-    <polygon id="coast" points="{listed(made.shore.points)}" fill="{land_color}" fill-rule="evenodd" stroke="{ink}" stroke-width="8"/>
+    <polygon id="coast" points="{listed(made.island.shore.points)}" fill="{land_color}" fill-rule="evenodd" stroke="{ink}" stroke-width="8"/>
     {clouds(made.puffs, 0.62)}
     <g id="routes" fill="none" stroke="{route_color}" stroke-width="14">{lines}</g>
     <g id="crossings" stroke="{route_color}" stroke-width="8">{dots}</g>
-    {ship_picture(made.ship, made.recipe)}
+    {ship_picture(made.island.ship, made.recipe)}
     <g id="markers">{pins}</g>
     """
   page(
@@ -234,7 +235,7 @@ fn clouds(puffs: [Puff], opacity: F64) -> Html {
 }
 
 fn ship_picture(ship: Point, recipe: Recipe) -> Html {
-  scale = F64(puzzle.ship_radius(recipe.size)) / 100.0
+  scale = F64(ship_radius_for(recipe.size)) / 100.0
   """
     <g id="ship" transform="translate({ship.x} {ship.y}) scale({scale})" stroke="{ink}" stroke-width="4">
     <path d="M0 30V-92l26 8l-26 9" fill="{marker_color}"/>

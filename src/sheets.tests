@@ -357,7 +357,7 @@ test "the frame, the ship and the markers are drawn at the sizes that were check
   (question, key) = both_sheets(recipe)
   for picture in [viewer.map_of(question), viewer.map_of(key)] {
     expect picture.width == F64(growth.map_width(recipe.size))
-    expect 0.9 < picture.ship_reach() / F64(puzzle.ship_radius(recipe.size)) <= 1.0
+    expect 0.9 < picture.ship_reach() / F64(ship_radius_for(recipe.size)) <= 1.0
     expect picture.pins().all(pin => 30.0 <= pin.radius <= 40.0)
   }
 }

@@ -1,8 +1,8 @@
 // Tells the fog where it's needed: across the ways and the lines that make a marker too easy.
 import random
-import ./coast { Coast }
 import ./fog { Puff }
 import ./geometry { Point, Segment }
+import ./island { Island }
 import ./levels { Level }
 import ./ruler
 import ./ways
@@ -15,8 +15,6 @@ const points_per_line = 50
 // The ways are blocked first, while the routes still have other ways to go, and then the lines from
 // each marker in turn. More fog never opens a shortcut, so what's done isn't looked at again.
 pub type Shortcuts {
-  width: Int,
-  ship: Point,
   spots: List<Point>,
   goals: List<Segment>,
   fewest: Int,                   // This is 0 once the ways are blocked.
@@ -25,34 +23,24 @@ pub type Shortcuts {
   misses: Int = 0,
 }
 
-pub fn Shortcuts.new(
-  level: Level?,
-  shore: Coast,
-  width: Int,
-  ship: Point,
-  ship_radius: Int,
-  spots: [Point],
-  puffs: [Puff],
-) -> Shortcuts {
+pub fn Shortcuts.new(island: Island, puffs: [Puff], spots: [Point], level: Level?) -> Shortcuts {
   var shortcuts = Shortcuts {
-    width,
-    ship,
     spots,
-    goals: ruler.goals(width, ship, ship_radius),
+    goals: ruler.goals(island),
     fewest: level?.fewest else 0,
     exposed: if level?.bars_ruler == true { spots } else { [] },
   }
 
-  shortcuts.update(shore, puffs)
+  shortcuts.update(island, puffs)
   shortcuts
 }
 
 pub fn Shortcuts.are_blocked(self) -> Bool { @open.is_empty() }
 
 // Looks again, now that there's more fog.
-pub fn Shortcuts.update(edit self, shore: Coast, puffs: [Puff]) {
+pub fn Shortcuts.update(edit self, island: Island, puffs: [Puff]) {
   @misses = 0
-  @open = ways.shortcuts(shore, @width, @ship, puffs, @spots, @fewest)
+  @open = ways.shortcuts(island, puffs, @spots, @fewest)
   if @open.is_empty() { @fewest = 0 }
 
   while @open.is_empty() and @exposed.last() is some(spot) {

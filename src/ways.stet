@@ -6,6 +6,7 @@ part proofs/ways
 import ./coast { Coast }
 import ./fog { Puff }
 import ./geometry { Coordinate, Point, Segment, square }
+import ./island { Island }
 import ./sides { is_inside }
 
 // This is small enough that the two shores of a channel are never in neighboring tiles.
@@ -16,7 +17,8 @@ const leeway = 2
 
 // A way starts at the ship or on the frame, and moves one unit at a time, across or down the map.
 // It never goes more than 2 into the fog.
-pub spec fn is_way(way: [Point], width: Int, ship: Point, puffs: [Puff]) -> Bool {
+pub spec fn is_way(island: Island, puffs: [Puff], way: [Point]) -> Bool {
+  (width, ship) = (island.width, island.ship)
   way.size > 0
     and (way[0] == ship or way[0].x == 0 or way[0].y == 0 or way[0].x == width or way[0].y == width)
     and (every i in 0..way.size {
@@ -45,17 +47,10 @@ pub spec fn changes_of_side(shore: Coast, way: [Point], i: Int) -> Int {
     + if is_inside(shore, way[i - 1]) != is_inside(shore, way[i]) { 1 } else { 0 }
 }
 
-pub spec fn has_no_shortcut(
-  spot: Point,
-  fewest: Int,
-  shore: Coast,
-  width: Int,
-  ship: Point,
-  puffs: [Puff],
-) -> Bool {
+pub spec fn has_no_shortcut(island: Island, puffs: [Puff], spot: Point, fewest: Int) -> Bool {
   every way: List<Point> {
-    if is_way(way, width, ship, puffs) and way[way.size - 1] == spot {
-      changes_of_side(shore, way, way.size - 1) >= fewest
+    if is_way(island, puffs, way) and way[way.size - 1] == spot {
+      changes_of_side(island.shore, way, way.size - 1) >= fewest
     }
   }
 }
@@ -198,17 +193,18 @@ type Survey {
 }
 
 // Counts go no higher than `enough`.
-fn Survey.of(shore: Coast, width: Int, ship: Point, puffs: [Puff], enough: Int) -> Survey {
-  claim is_square(result.grounds, width / tile_width + 1) and are_true_to(result.grounds, shore)
-  claim is_square(result.is_fogged, width / tile_width + 1)
+fn Survey.of(island: Island, puffs: [Puff], enough: Int) -> Survey {
+  claim is_square(result.grounds, island.width / tile_width + 1)
+    and are_true_to(result.grounds, island.shore)
+  claim is_square(result.is_fogged, island.width / tile_width + 1)
     and are_deep_in_fog(result.is_fogged, puffs)
 
-  size = width / tile_width + 1
-  (grounds, is_fogged) = (grounds_of(shore, size), fogged_tiles(puffs, size))
+  size = island.width / tile_width + 1
+  (grounds, is_fogged) = (grounds_of(island.shore, size), fogged_tiles(puffs, size))
   var counts = List.filled(size, List.filled(size, enough))
   var came_from = List.filled(size, List<Tile?>.filled(size, none))
   var waiting = Deque<Tile>()
-  for start in starts(ship, size) {
+  for start in starts(island.ship, size) {
     counts[start.row][start.column] = 0
     waiting.push_back(start)
   }
@@ -247,17 +243,10 @@ fn Survey.count_at(self, tile: Tile) -> Int { @counts[tile.row][tile.column] }
 
 // Returns points all along a way to each of the spots that may have one with fewer than `fewest`
 // shores.
-pub fn shortcuts(
-  shore: Coast,
-  width: Int,
-  ship: Point,
-  puffs: [Puff],
-  spots: [Point],
-  fewest: Int,
-) -> List<List<Point>> {
+pub fn shortcuts(island: Island, puffs: [Puff], spots: [Point], fewest: Int) -> List<List<Point>> {
   if fewest == 0 { return [] }
 
-  survey = Survey.of(shore, width, ship, puffs, fewest)
+  survey = Survey.of(island, puffs, fewest)
   spots.filter_map(spot => {
     var tile = tile_at(spot), way: List<Point> = [spot]
     if survey.count_at(tile) >= fewest { return none }
@@ -289,29 +278,23 @@ fn Survey.is_sound_at(self, tile: Tile, ship: Point) -> Bool {
 }
 
 // Returns true only if no way to any of the spots crosses fewer than `fewest` shores.
-pub fn are_guarded(
-  spots: [Point],
-  fewest: Int,
-  shore: Coast,
-  width: Int,
-  ship: Point,
-  puffs: [Puff],
-) -> Bool {
+pub fn are_guarded(island: Island, puffs: [Puff], spots: [Point], fewest: Int) -> Bool {
   claim if result {
-    every spot in spots { has_no_shortcut(spot, fewest, shore, width, ship, puffs) }
+    every spot in spots { has_no_shortcut(island, puffs, spot, fewest) }
   }
 
   if fewest == 0 { return true }
 
-  survey = Survey.of(shore, width, ship, puffs, fewest)
-  if not survey.is_sound(ship) { return false }
+  survey = Survey.of(island, puffs, fewest)
+  if not survey.is_sound(island.ship) { return false }
 
   prove every way: List<Point> {
-    if is_way(way, width, ship, puffs) {
-      changes_of_side(shore, way, way.size - 1) >= survey.count_at(tile_at(way[way.size - 1]))
+    if is_way(island, puffs, way) {
+      changes_of_side(island.shore, way, way.size - 1)
+        >= survey.count_at(tile_at(way[way.size - 1]))
     }
   } by {
-    counts_never_overshoot(survey, shore, width, ship, puffs, way, way.size - 1)
+    counts_never_overshoot(survey, island, puffs, way, way.size - 1)
   }
 
   spots.all(spot => survey.count_at(tile_at(spot)) >= fewest)

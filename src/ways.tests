@@ -1,13 +1,11 @@
 import math { tau }
-import ./shapes { circle, peanut, valid }
-
-const ship = Point { x: 100, y: 100 }
+import ./shapes { circle, on_map, peanut, valid }
 
 // The fewest shores that the tiles vouch for, up to 4.
-fn fewest_to(spot: Point, shore: Coast, puffs: [Puff], start: Point = ship) -> Int {
+fn fewest_to(spot: Point, island: Island, puffs: [Puff]) -> Int {
   [1, 2, 3, 4].count(fewest => {
-    is_guarded = are_guarded([spot], fewest, shore, 2000, start, puffs)
-    expect is_guarded == shortcuts(shore, 2000, start, puffs, [spot], fewest).is_empty()
+    is_guarded = are_guarded(island, puffs, [spot], fewest)
+    expect is_guarded == shortcuts(island, puffs, [spot], fewest).is_empty()
     is_guarded
   })
 }
@@ -28,9 +26,9 @@ test "every tile that has a side is wholly on it, and only those along the coast
 }
 
 test "with no fog, a way crosses one shore to the land and none to the sea" {
-  shore = valid(peanut(100.0))
-  expect fewest_to(Point { x: 1400, y: 1000 }, shore, []) == 1
-  expect fewest_to(Point { x: 1000, y: 900 }, shore, []) == 0
+  island = on_map(peanut(100.0))
+  expect fewest_to(Point { x: 1400, y: 1000 }, island, []) == 1
+  expect fewest_to(Point { x: 1000, y: 900 }, island, []) == 0
 }
 
 // This is in the bay above the peanut's waist, and two puffs lie across the bay's mouth.
@@ -41,13 +39,13 @@ fn across_bay(gap: Int) -> List<Puff> {
 }
 
 test "fog across a bay's mouth forces two crossings, unless it has a gap, however narrow" {
-  shore = valid(peanut(100.0))
-  expect fewest_to(in_bay, shore, across_bay(-40)) == 2
-  expect fewest_to(in_bay, shore, across_bay(each(0..=20))) == 0
+  island = on_map(peanut(100.0))
+  expect fewest_to(in_bay, island, across_bay(-40)) == 2
+  expect fewest_to(in_bay, island, across_bay(each(0..=20))) == 0
 }
 
 test "a way may start anywhere on the frame, or at a ship that fog cuts off from it" {
-  shore = valid(circle(300.0))
+  island = on_map(circle(300.0))
   wall = List.filled_by(24, i => {
     angle = tau * F64(i) / 24.0
     Puff {
@@ -57,7 +55,7 @@ test "a way may start anywhere on the frame, or at a ship that fog cuts off from
   })
 
   (inside, middle) = (Point { x: 1000, y: 600 }, Point { x: 1000, y: 1000 })
-  expect fewest_to(middle, shore, wall) == 4
-  expect fewest_to(middle, shore, wall, start: inside) == 1
-  expect fewest_to(Point { x: 1900, y: 1900 }, shore, wall, start: inside) == 0
+  expect fewest_to(middle, island, wall) == 4
+  expect fewest_to(middle, Island { ..island, ship: inside }, wall) == 1
+  expect fewest_to(Point { x: 1900, y: 1900 }, Island { ..island, ship: inside }, wall) == 0
 }

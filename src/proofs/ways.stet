@@ -102,26 +102,25 @@ proof fn squares_keep_order(near: Int, far: Int) {
 
 proof fn counts_never_overshoot(
   survey: Survey,
-  shore: Coast,
-  width: Int,
-  ship: Point,
+  island: Island,
   puffs: [Puff],
   way: [Point],
   i: Int,
 ) {
-  require is_square(survey.grounds, width / tile_width + 1), are_true_to(survey.grounds, shore)
-  require is_square(survey.is_fogged, width / tile_width + 1),
+  require is_square(survey.grounds, island.width / tile_width + 1),
+    are_true_to(survey.grounds, island.shore)
+  require is_square(survey.is_fogged, island.width / tile_width + 1),
     are_deep_in_fog(survey.is_fogged, puffs)
-  require survey.is_sound(ship), is_way(way, width, ship, puffs), 0 <= i < way.size
-  claim changes_of_side(shore, way, i) >= survey.count_at(tile_at(way[i]))
-  claim (changes_of_side(shore, way, i) % 2 == 1) == is_inside(shore, way[i])
+  require survey.is_sound(island.ship), is_way(island, puffs, way), 0 <= i < way.size
+  claim changes_of_side(island.shore, way, i) >= survey.count_at(tile_at(way[i]))
+  claim (changes_of_side(island.shore, way, i) % 2 == 1) == is_inside(island.shore, way[i])
   decreases i
 
-  prove survey.is_sound_at(tile_at(way[i]), ship)
+  prove survey.is_sound_at(tile_at(way[i]), island.ship)
 
-  clear_tile_has_one_side(tile_at(way[i]), way[i], shore)
+  clear_tile_has_one_side(tile_at(way[i]), way[i], island.shore)
   if i > 0 {
-    counts_never_overshoot(survey, shore, width, ship, puffs, way, i - 1)
+    counts_never_overshoot(survey, island, puffs, way, i - 1)
     prove every puff in puffs { not is_inside_puff(tile_at(way[i]), puff) } by {
       fogged_tile_is_deep(way[i], puff)
     }
