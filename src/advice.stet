@@ -3,6 +3,7 @@
 import system
 import ./fog { FogPercent }
 import ./growth { MapSize }
+import ./levels
 import ./markers { MarkerCount }
 import ./recipe { Recipe }
 import ./search { Problem, Refusal }
@@ -18,7 +19,7 @@ fn explain(problem: Problem, recipe: Recipe) -> Text {
   less_fog = FogPercent.of(recipe.fog - 1) is not none
   fewer = MarkerCount.of(recipe.markers - 1) is not none
   larger = MapSize.of(recipe.size + 1) is not none
-  is_unusual = recipe.size != Recipe.usual(recipe.seed, recipe.level).size
+  is_unusual = recipe.size != levels.defaults(recipe.level).size
 
   // "Less or fewer markers" would read as if both were about the markers.
   less = if fewer and not larger { "less fog" } else { "less" }

@@ -9,7 +9,7 @@ import ./chart { Chart, from_ship }
 import ./coast { Coast }
 import ./geometry { Point, Segment, square }
 import ./island { Island }
-import ./levels { Level }
+import ./levels { Tactics }
 import ./shortcuts { Shortcuts }
 
 // The share of the coast to hide. Beyond this, the routes and markers often need all that's left.
@@ -24,9 +24,6 @@ const max_banks = 600
 
 // A bank across a shortcut is short, or it would close the harder ways too.
 const clouds_per_aimed_bank = 2
-
-// This is more than any path is long, so a search that charges it finds the fewest crossings.
-const crossing_toll = 10_000_000
 
 // The fog is made of overlapping discs.
 pub data Puff { center: Point, radius: Radius }
@@ -46,24 +43,24 @@ pub spec fn hides(puffs: [Puff], percent: Int, shore: Coast) -> Bool {
 }
 
 // Returns fog that hides at least `percent` of the coast, and closes the links that it covers.
-// Returns none if it can't hide that much. At a level, the first banks go across the shortcuts, but
-// the fog may run out before they do. `markers` are the numbers of waypoints.
+// Returns none if it can't hide that much. The first banks go across any shortcuts, but the fog may
+// run out before they do. `markers` are the numbers of waypoints.
 pub fn roll_in(
   island: Island,
   edit chart: Chart,
   markers: [Int],
   percent: FogPercent,
-  level: Level?,
+  tactics: Tactics,
   edit rng: random.Rng,
 ) -> List<Puff>? {
   claim if result is some(puffs) { hides(puffs, percent, island.shore) }
 
   (shore, spots) = (island.shore, chart.spots_of(markers))
-  var paths = try paths_to(chart, markers, level)
+  var paths = try paths_to(chart, markers, tactics)
   var puffs = List<Puff>(), in_sight = copy shore.points
   max_in_sight = shore.points.size * (100 - percent) / 100
   full_radius = F64(island.width) / 40.0 + 40.0
-  var shortcuts = Shortcuts.new(island, puffs, spots, level)
+  var shortcuts = Shortcuts.new(island, puffs, spots, tactics)
 
   for bank in 0..max_banks {
     invariant in_sight == unhidden(shore.points, puffs)
@@ -85,9 +82,9 @@ pub fn roll_in(
       if in_sight.size <= max_in_sight { return puffs }
 
       cloud = cloud_at(x, y, cloud_radius * (0.75 + 0.4 * rng.float()), island.width, edit rng)
-      if level is not none and leaves_slit(cloud, puffs, shore) { break }
+      if tactics.bars_slits and leaves_slit(cloud, puffs, shore) { break }
       if covers_landmark(cloud, island, spots) { break }
-      if not settle(cloud, edit chart, markers, level, edit paths) { break }
+      if not settle(cloud, edit chart, markers, tactics, edit paths) { break }
       proof clouds_add_up(shore.points, puffs, cloud)
       drop_hidden(edit in_sight, cloud)
       puffs.extend(cloud)
@@ -169,7 +166,7 @@ fn settle(
   cloud: [Puff],
   edit chart: Chart,
   markers: [Int],
-  level: Level?,
+  tactics: Tactics,
   edit paths: List<graph.ShortestPath>,
 ) -> Bool {
   var closed = List<Int>()
@@ -179,7 +176,7 @@ fn settle(
 
   if paths.all(path => chart.is_open(path)) { return true }
 
-  paths = paths_to(chart, markers, level) else {
+  paths = paths_to(chart, markers, tactics) else {
     chart.reopen(closed)
     return false
   }
@@ -187,10 +184,13 @@ fn settle(
   true
 }
 
-// At a level, each marker needs a path whose count isn't too high for it.
-fn paths_to(chart: Chart, markers: [Int], level: Level? = none) -> List<graph.ShortestPath>? {
-  found = chart.search(from_ship, markers, if level is none { 0 } else { crossing_toll })
+// Returns none unless each marker has an open path whose count isn't too high.
+fn paths_to(chart: Chart, markers: [Int], tactics: Tactics) -> List<graph.ShortestPath>? {
+  found = chart.search(from_ship, markers, tactics.crossing_toll)
   var paths = markers.filter_map(marker => found.path(marker))
-  if level?.most is some(most) { paths.retain(path => chart.crossings_along(path) <= most) }
+  if tactics.counts?.most is some(most) {
+    paths.retain(path => chart.crossings_along(path) <= most)
+  }
+
   if paths.size == markers.size { paths } else { none }
 }

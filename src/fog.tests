@@ -1,3 +1,4 @@
+import ./levels { plain }
 import ./markers
 import ./shapes { circle, grown, on_map, valid }
 
@@ -9,14 +10,14 @@ test "fog hides the share that's asked for, and leaves a way to each marker" {
   (island, clear) = grown(20, edit rng, ship)
   var chart = copy clear
   numbers = markers.place(island, chart, 4, edit rng)?.tossed else panic("no markers")
-  puffs = roll_in(island, edit chart, numbers, percent, none, edit rng) else panic("no fog")
+  puffs = roll_in(island, edit chart, numbers, percent, plain, edit rng) else panic("no fog")
 
   points = island.shore.points
   hidden = points.count(point => puffs.any(puff => puff.covers(point)))
   expect percent * points.size <= 100 * hidden < (percent + 5) * points.size
   expect puffs.is_empty() == (percent == 0)
 
-  for path in paths_to(chart, numbers) else panic("a marker is cut off") {
+  for path in paths_to(chart, numbers, plain) else panic("a marker is cut off") {
     spots = path.nodes.map(node => chart.waypoints[node].spot)
     for i in 1..spots.size {
       leg = Segment { from: spots[i - 1], to: spots[i] }
@@ -28,20 +29,20 @@ test "fog hides the share that's asked for, and leaves a way to each marker" {
 test "the cloud that would finish a wall is left out" {
   var chart = Chart.new(on_map(circle(300.0), ship))
   goal = chart.waypoints.find_max_by(waypoint => waypoint.spot.y) else panic("no waypoints")
-  var paths = paths_to(chart, [goal]) else panic("no path")
+  var paths = paths_to(chart, [goal], plain) else panic("no path")
 
   expect settle(
     [Puff { center: Point { x: 500, y: 1000 }, radius: 520 }],
     edit chart,
     [goal],
-    none,
+    plain,
     edit paths,
   )
   expect not settle(
     [Puff { center: Point { x: 1500, y: 1000 }, radius: 520 }],
     edit chart,
     [goal],
-    none,
+    plain,
     edit paths,
   )
   expect paths.all(path => chart.is_open(path))

@@ -1,7 +1,7 @@
 // What a run asks for, and the streams of random numbers that belong to it.
 import ./fog { FogPercent }
 import ./growth { MapSize }
-import ./levels { Level }
+import ./levels { Defaults, Level, Tactics }
 import ./markers { MarkerCount }
 
 pub type Seed = Int where it >= 0
@@ -16,14 +16,11 @@ pub data Recipe {
 
 // The defaults at a level, or with none.
 pub fn Recipe.usual(seed: Seed, level: Level?) -> Recipe {
-  Recipe {
-    seed,
-    size: level?.size else 36,
-    markers: level?.markers else 8,
-    fog: level?.fog else 30,
-    level,
-  }
+  Defaults { size, markers, fog } = levels.defaults(level)
+  Recipe { seed, size, markers, fog, level }
 }
+
+pub fn Recipe.tactics(self) -> Tactics { levels.tactics(@level) }
 
 // A recipe has one stream for each attempt at an island, numbered on from `first_stream`.
 pub const max_attempts = 8

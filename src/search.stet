@@ -5,6 +5,7 @@ import ./chart { Chart }
 import ./fog { Puff }
 import ./geometry { Distance, Point }
 import ./island { Island }
+import ./levels { Reach }
 import ./markers
 import ./puzzle { Puzzle }
 import ./recipe { Recipe, max_attempts }
@@ -13,8 +14,8 @@ import ./shortcuts { Shortcuts }
 
 const max_fog_rolls = 3
 
-// A level asks more of the markers' spots, so it tries several sets of them on each island.
-const max_placements = 8
+// Only a marker's own route comes this near to its middle.
+const marker_berth = markers.marker_radius + 20
 
 // These are in the order that they can arise.
 pub type Problem = no_fog | no_coast | crowded | too_much_fog | too_easy | tangled | miscounted
@@ -60,9 +61,7 @@ pub fn make(recipe: Recipe) -> Puzzle {
 }
 
 // The island is all one piece and so is the sea, so only fog can force a second crossing.
-fn lacks_fog(recipe: Recipe) -> Bool {
-  recipe.fog == 0 and recipe.level is some(level) and level.fewest >= 2
-}
+fn lacks_fog(recipe: Recipe) -> Bool { recipe.fog == 0 and recipe.tactics().fewest >= 2 }
 
 fn attempt(recipe: Recipe, edit rng: random.Rng) -> Puzzle {
   claim if succeeds { follows(result, recipe) and has_deep_markers(result) }
@@ -73,11 +72,9 @@ fn attempt(recipe: Recipe, edit rng: random.Rng) -> Puzzle {
   island = Island.grow(recipe.size, edit rng) else fail Problem.no_coast
   chart = Chart.new(island)
 
-  // The outermost spots are seldom worth a try, if every line from them has to be blocked.
-  first_round = if recipe.level?.bars_ruler == true { 1 } else { 0 }
   var furthest = Problem.crowded
-  for round in first_round..if recipe.level is none { 1 } else { max_placements } {
-    return mark_out(recipe, island, chart, reach_in(round, island.width), edit rng) catch problem {
+  for reach in recipe.tactics().reaches {
+    return mark_out(recipe, island, chart, reach, edit rng) catch problem {
       furthest = further(furthest, problem)
       continue
     }
@@ -86,10 +83,8 @@ fn attempt(recipe: Recipe, edit rng: random.Rng) -> Puzzle {
   fail furthest
 }
 
-// It takes less fog to hide markers that are close together. So they may be anywhere at first, and
-// then have to be nearer to the map's middle in each round.
-fn reach_in(round: Int, width: Int) -> Distance? {
-  if round == 0 { none } else { width * (max_placements - round + 1) / 28 }
+fn distance_of(reach: Reach, width: Int) -> Distance? {
+  if reach is :within(steps) { width * steps / levels.steps_across } else { none }
 }
 
 // Adds the markers, the fog and the routes to an island.
@@ -97,7 +92,7 @@ fn mark_out(
   recipe: Recipe,
   island: Island,
   chart: Chart,
-  reach: Distance?,
+  reach: Reach,
   edit rng: random.Rng,
 ) -> Puzzle {
   claim if succeeds { follows(result, recipe) and has_deep_markers(result) }
@@ -109,8 +104,8 @@ fn mark_out(
     }
   }
 
-  by_letter = recipe.level is not none
-  placement = markers.place(island, chart, recipe.markers, edit rng, by_letter, reach)
+  (by_letter, distance) = (recipe.tactics().tosses_by_letter, distance_of(reach, island.width))
+  placement = markers.place(island, chart, recipe.markers, edit rng, by_letter, distance)
     else fail Problem.crowded
 
   layout = lay_out(placement.tossed, recipe, island, chart, edit rng)
@@ -140,32 +135,39 @@ fn lay_out(
   }
 
   var furthest = Problem.too_much_fog
-
   for _ in 0..max_fog_rolls {
-    var chart = copy clear
-    for number in numbers {
-      _ = chart.close_around(
-        chart.waypoints[number].spot,
-        markers.marker_radius + 20,
-        spared: number,
-      )
-    }
-
-    puffs =
-      fog.roll_in(island, edit chart, numbers, recipe.fog, recipe.level, edit rng) else continue
-
-    if not Shortcuts.new(island, puffs, chart.spots_of(numbers), recipe.level).are_blocked() {
-      furthest = further(furthest, :too_easy)
+    return lay_out_once(numbers, recipe, island, clear, edit rng) catch problem {
+      furthest = further(furthest, problem)
       continue
     }
-
-    if routes.untangled(island.shore, edit chart, numbers, recipe.level?.counts())
-        is some(planned) {
-      return Layout { puffs, planned }
-    }
-
-    furthest = if recipe.level is none { :tangled } else { :miscounted }
   }
 
   fail furthest
+}
+
+fn lay_out_once(
+  numbers: [Int],
+  recipe: Recipe,
+  island: Island,
+  clear: Chart,
+  edit rng: random.Rng,
+) -> Layout {
+  claim if succeeds {
+    fog.hides(result.puffs, recipe.fog, island.shore)
+      and routes.lead_to(result.planned, numbers, clear.waypoints)
+  }
+
+  (tactics, spots) = (recipe.tactics(), clear.spots_of(numbers))
+  var chart = copy clear
+  for i, spot in spots {
+    _ = chart.close_around(spot, marker_berth, spared: numbers[i])
+  }
+
+  puffs = fog.roll_in(island, edit chart, numbers, recipe.fog, tactics, edit rng)
+    else fail Problem.too_much_fog
+  if not Shortcuts.new(island, puffs, spots, tactics).are_blocked() { fail Problem.too_easy }
+
+  planned = routes.untangled(island.shore, edit chart, numbers, tactics.counts)
+    else fail tactics.without_routes
+  Layout { puffs, planned }
 }

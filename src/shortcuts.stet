@@ -3,7 +3,7 @@ import random
 import ./fog { Puff }
 import ./geometry { Point, Segment }
 import ./island { Island }
-import ./levels { Level }
+import ./levels { Tactics }
 import ./ruler
 import ./ways
 
@@ -23,12 +23,12 @@ pub type Shortcuts {
   misses: Int = 0,
 }
 
-pub fn Shortcuts.new(island: Island, puffs: [Puff], spots: [Point], level: Level?) -> Shortcuts {
+pub fn Shortcuts.new(island: Island, puffs: [Puff], spots: [Point], tactics: Tactics) -> Shortcuts {
   var shortcuts = Shortcuts {
     spots,
     goals: ruler.goals(island),
-    fewest: level?.fewest else 0,
-    exposed: if level?.bars_ruler == true { spots } else { [] },
+    fewest: tactics.fewest,
+    exposed: if tactics.bars_ruler { spots } else { [] },
   }
 
   shortcuts.update(island, puffs)
