@@ -57,47 +57,114 @@ pub fn roll_in(
 
   (shore, spots) = (island.shore, chart.spots_of(markers))
   var paths = try paths_to(chart, markers, tactics)
-  var puffs = List<Puff>(), in_sight = copy shore.points
-  max_in_sight = shore.points.size * (100 - percent) / 100
-  full_radius = F64(island.width) / 40.0 + 40.0
-  var shortcuts = Shortcuts.new(island, puffs, spots, tactics)
+  var cover = Cover.new(shore)
+  var shortcuts = Shortcuts.new(island, cover.puffs, spots, tactics)
 
-  for bank in 0..max_banks {
-    invariant in_sight == unhidden(shore.points, puffs)
+  for number in 0..max_banks {
+    var bank = try next_bank(island, edit shortcuts, spots.get(number), cover.in_sight, edit rng)
+    puffs_before = cover.puffs.size
+    for _ in 0..bank.cloud_count() {
+      if cover.has_reached(percent) { return cover.puffs }
 
-    // The first banks lie across the shortcuts, or the straight lines from the ship to the markers.
-    aim = shortcuts.aim(in_sight, full_radius, edit rng)
-    start = if aim is some(aimed) {
-      aimed.start
-    } else if spots.get(bank) is some(spot) {
-      Segment { from: island.ship, to: spot }.point_at(0.3 + 0.5 * rng.float())
-    } else {
-      try rng.choice(in_sight)
-    }
-
-    (cloud_radius, puffs_before) = (aim?.cloud_radius else full_radius, puffs.size)
-    var x = F64(start.x), y = F64(start.y), heading = tau * rng.float()
-    for _ in 0..if aim is none { clouds_per_bank } else { clouds_per_aimed_bank } {
-      proof the_rest_is_hidden(shore.points, puffs)
-      if in_sight.size <= max_in_sight { return puffs }
-
-      cloud = cloud_at(x, y, cloud_radius * (0.75 + 0.4 * rng.float()), island.width, edit rng)
-      if tactics.bars_slits and leaves_slit(cloud, puffs, shore) { break }
+      cloud = bank.cloud(island.width, edit rng)
+      if tactics.bars_slits and leaves_slit(cloud, cover.puffs, shore) { break }
       if covers_landmark(cloud, island, spots) { break }
       if not settle(cloud, edit chart, markers, tactics, edit paths) { break }
-      proof clouds_add_up(shore.points, puffs, cloud)
-      drop_hidden(edit in_sight, cloud)
-      puffs.extend(cloud)
-
-      heading += rng.float() - 0.5
-      x += 1.5 * cloud_radius * heading.cos()
-      y += 1.5 * cloud_radius * heading.sin()
+      cover.add(cloud)
+      bank.drift(edit rng)
     }
 
-    if aim is not none and puffs.size > puffs_before { shortcuts.update(island, puffs) }
+    if bank.is_aimed and cover.puffs.size > puffs_before { shortcuts.update(island, cover.puffs) }
   }
 
   none
+}
+
+// The fog so far, and the points of the coast that it leaves in sight.
+type Cover { shore: read Coast, puffs: List<Puff>, in_sight: List<Point> }
+  claim @in_sight == unhidden(@shore.points, @puffs)
+
+fn Cover.new(shore: Coast) -> Cover { Cover { shore, puffs: [], in_sight: shore.points } }
+
+fn Cover.add(edit self, cloud: [Puff]) {
+  proof clouds_add_up(@shore.points, @puffs, cloud)
+  drop_hidden(edit @in_sight, cloud)
+  @puffs.extend(cloud)
+}
+
+fn drop_hidden(edit points: List<Point>, cloud: [Puff]) {
+  claim points == unhidden(old points, cloud)
+
+  points.retain(point => not cloud.any(puff => puff.covers(point)))
+}
+
+fn Cover.has_reached(self, percent: FogPercent) -> Bool {
+  claim if result { hides(@puffs, percent, @shore) }
+
+  proof the_rest_is_hidden(@shore.points, @puffs)
+  @in_sight.size <= @shore.points.size * (100 - percent) / 100
+}
+
+// A row of clouds, whose next one is at (x, y). One that's aimed lies across a shortcut.
+type Bank { x: F64, y: F64, heading: F64, cloud_radius: F64, is_aimed: Bool }
+
+// The first banks lie across the shortcuts, or the straight line from the ship to a `marker`. The
+// rest start anywhere on the coast that's in sight.
+fn next_bank(
+  island: Island,
+  edit shortcuts: Shortcuts,
+  marker: Point?,
+  in_sight: [Point],
+  edit rng: random.Rng,
+) -> Bank? {
+  full_radius = F64(island.width) / 40.0 + 40.0
+  aim = shortcuts.aim(in_sight, full_radius, edit rng)
+  start = if aim is some(aimed) {
+    aimed.start
+  } else if marker is some(spot) {
+    Segment { from: island.ship, to: spot }.point_at(0.3 + 0.5 * rng.float())
+  } else {
+    try rng.choice(in_sight)
+  }
+
+  Bank {
+    x: F64(start.x),
+    y: F64(start.y),
+    heading: tau * rng.float(),
+    cloud_radius: aim?.cloud_radius else full_radius,
+    is_aimed: aim is not none,
+  }
+}
+
+fn Bank.cloud_count(self) -> Int {
+  if @is_aimed { clouds_per_aimed_bank } else { clouds_per_bank }
+}
+
+fn Bank.cloud(self, width: Int, edit rng: random.Rng) -> List<Puff> {
+  cloud_at(@x, @y, @cloud_radius * (0.75 + 0.4 * rng.float()), width, edit rng)
+}
+
+// Moves on to where the next cloud goes, and veers a little.
+fn Bank.drift(edit self, edit rng: random.Rng) {
+  @heading += rng.float() - 0.5
+  @x += 1.5 * @cloud_radius * @heading.cos()
+  @y += 1.5 * @cloud_radius * @heading.sin()
+}
+
+// One large puff, with smaller ones around its edge. Any that would be off the map are left out.
+fn cloud_at(x: F64, y: F64, radius: F64, width: Int, edit rng: random.Rng) -> List<Puff> {
+  var discs: List<(F64, F64, F64)> = [(x, y, radius)]
+  for i in 0..7 {
+    angle = tau * (F64(i) + 0.5 * rng.float()) / 7.0
+    (dx, dy) = (0.85 * radius * angle.cos(), 0.75 * radius * angle.sin())
+    discs.push((x + dx, y + dy, radius * (0.4 + 0.25 * rng.float())))
+  }
+
+  discs.retain(disc => 0.0 <= min(disc.0, disc.1) and max(disc.0, disc.1) <= F64(width))
+  discs.map(disc => Puff {
+    center: Point.nearest(disc.0, disc.1),
+    radius: disc.2.to_int(1, 5000) else panic("a puff is much smaller than its map"),
+  })
 }
 
 // The puzzle leaves out a step that has both ends under the fog. Returns true if the cloud would
@@ -128,28 +195,6 @@ fn spans_slit(step: Segment, puffs: [Puff]) -> Bool {
 
 fn Puff.overlaps(self, other: Puff) -> Bool {
   @center.is_within(@radius + other.radius, other.center)
-}
-
-fn drop_hidden(edit points: List<Point>, cloud: [Puff]) {
-  claim points == unhidden(old points, cloud)
-
-  points.retain(point => not cloud.any(puff => puff.covers(point)))
-}
-
-// One large puff, with smaller ones around its edge. Any that would be off the map are left out.
-fn cloud_at(x: F64, y: F64, radius: F64, width: Int, edit rng: random.Rng) -> List<Puff> {
-  var discs: List<(F64, F64, F64)> = [(x, y, radius)]
-  for i in 0..7 {
-    angle = tau * (F64(i) + 0.5 * rng.float()) / 7.0
-    (dx, dy) = (0.85 * radius * angle.cos(), 0.75 * radius * angle.sin())
-    discs.push((x + dx, y + dy, radius * (0.4 + 0.25 * rng.float())))
-  }
-
-  discs.retain(disc => 0.0 <= min(disc.0, disc.1) and max(disc.0, disc.1) <= F64(width))
-  discs.map(disc => Puff {
-    center: Point.nearest(disc.0, disc.1),
-    radius: disc.2.to_int(1, 5000) else panic("a puff is much smaller than its map"),
-  })
 }
 
 // Returns true if the cloud would come too near to the ship, or to a marker at one of these spots.
