@@ -179,18 +179,18 @@ pub fn Chart.is_open(self, path: graph.ShortestPath) -> Bool {
   path.edges.all(number => @links[number].is_open)
 }
 
+// A waypoint that a path may start from, with the shores that were crossed on the way to it.
+pub data Start { waypoint: Int, cost: u32, count: Int }
+
+pub const from_ship: [Start; 1] = [Start { waypoint: 0, cost: 0, count: 0 }]
+
 // Finds the best open paths from the starts. A path may end at one of `dead_ends`, but not go on.
 // `toll` is added to its cost for each shore that it crosses.
-pub fn Chart.search(
-  self,
-  starts: [graph.Step],
-  dead_ends: [Int],
-  toll: Int = 0,
-) -> graph.ShortestPaths {
+pub fn Chart.search(self, starts: [Start], dead_ends: [Int], toll: Int = 0) -> graph.ShortestPaths {
   var search = graph.Search.new(@waypoints.size)
 
   // allow(slow-guard): it looks at each start once, as the search itself does
-  search.start(starts)
+  search.start(starts.map(start => graph.Step { to: start.waypoint, cost: start.cost }))
   while search.next() is some((at, _)) {
     if dead_ends.has(at) { continue }
     for i, edge in @network.out_edges(at) {
@@ -207,8 +207,6 @@ pub fn Chart.search(
   search.paths
 }
 
-pub const from_ship: [graph.Step; 1] = [graph.Step { to: 0, cost: 0 }]
-
 pub fn Chart.crossings_along(self, path: graph.ShortestPath) -> Int {
   path.edges.sum(number => @links[number].crossings)
 }
@@ -223,11 +221,8 @@ pub data Counts { least: Int, most: Int }
 
 pub fn Counts.has(self, count: Int) -> Bool { @least <= count <= @most }
 
-// A waypoint that a path may start from, with the shores that were crossed on the way to it.
-pub data Start { waypoint: Int, cost: u32, count: Int }
-
 // Returns the waypoints of the best open path to the goal whose count is in range. It
-// passes through no dead end, and no start but its own.
+// neither starts at a dead end nor passes through one, and meets no start but its own.
 pub fn Chart.counted_path(
   self,
   starts: [Start],
@@ -238,9 +233,10 @@ pub fn Chart.counted_path(
   // The search has a node for each waypoint and each count that it may be reached with.
   layers = counts.most + 1
   var search = graph.Search.new(@waypoints.size * layers)
+  usable = starts.filter(start => not dead_ends.has(start.waypoint))
 
   // allow(slow-guard): it looks at each start once, as the search itself does
-  search.start(starts.map(start => graph.Step {
+  search.start(usable.map(start => graph.Step {
     to: start.waypoint * layers + start.count,
     cost: u32(start.cost + start.count * thrift),
   }))

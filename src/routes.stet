@@ -1,6 +1,5 @@
 // Plans the routes that the key draws. They branch from one another like a tree, so that the key
 // stays tidy, and each crossing has the same number on every route that goes through it.
-import graph
 import ./chart { Chart, Counts, Start, Waypoint }
 import ./coast { Coast }
 import ./geometry { Point, Segment }
@@ -46,6 +45,7 @@ pub fn untangled(
   for _ in 0..max_drafts {
     var draft = copy chart
     routes = plan(edit draft, markers, counts) else {
+      // Only a limit on its count can leave a marker without a route.
       if counts is none { panic("the fog leaves a way to every marker") }
       return none
     }
@@ -123,22 +123,13 @@ fn path_from(
   markers: [Int],
   counts: Counts?,
 ) -> List<Int>? {
-  if counts is some(range) {
-    starts = tree.map((waypoint, branch) => Start {
-      waypoint,
-      cost: branch.shared_cost(),
-      count: branch.count,
-    })
+  starts = tree.map((waypoint, branch) => Start {
+    waypoint,
+    cost: branch.shared_cost(),
+    count: branch.count,
+  })
 
-    return chart.counted_path(
-      starts.filter(start => not markers.has(start.waypoint)),
-      markers,
-      marker,
-      range,
-    )
-  }
-
-  starts = tree.map((waypoint, branch) => graph.Step { to: waypoint, cost: branch.shared_cost() })
+  if counts is some(range) { return chart.counted_path(starts, markers, marker, range) }
   (try chart.search(starts, markers).path(marker)).nodes.map(node => Int(node))
 }
 
