@@ -37,8 +37,6 @@ spec fn has_deep_markers(made: Puzzle) -> Bool {
   every marker in made.markers { markers.lies_deep(made.island, marker.spot) }
 }
 
-// If one island has no room for the markers, the fog and the routes, this grows another. If none
-// has, it fails with whatever stopped the one that got furthest.
 pub fn make(recipe: Recipe) -> Puzzle {
   claim if succeeds { follows(result, recipe) and has_deep_markers(result) }
   claim if fails { attempt.calls.size == 8 or lacks_fog(recipe) }
@@ -47,10 +45,21 @@ pub fn make(recipe: Recipe) -> Puzzle {
   }
 
   if lacks_fog(recipe) { fail Refusal { problem: :no_fog, recipe } }
+  make_on_streams(recipe, recipe.first_stream())
+}
+
+// If one island has no room for the markers, the fog and the routes, this grows another. If none
+// has, it fails with whatever stopped the one that got furthest.
+fn make_on_streams(recipe: Recipe, first_stream: Int) -> Puzzle {
+  claim if succeeds { follows(result, recipe) and has_deep_markers(result) }
+  claim if fails { attempt.calls.size == 8 }
+  claim before random.stream(seed, index) {
+    seed == recipe.seed and 0 < index - first_stream <= max_attempts
+  }
 
   var furthest = Problem.no_coast
   for number in 1..=max_attempts {
-    var rng = random.stream(recipe.seed, recipe.first_stream() + number)
+    var rng = random.stream(recipe.seed, first_stream + number)
     return attempt(recipe, edit rng) catch problem {
       furthest = further(furthest, problem)
       continue

@@ -57,13 +57,8 @@ test "a key gets about half of the answers to a puzzle that differs in any one o
   }
 }
 
-// Makes a puzzle from the random numbers that the seed has with the usual options.
+// Makes a puzzle from the random numbers that the seed has with the usual options, as every recipe
+// did before each had streams of its own.
 pub fn on_usual_streams(recipe: Recipe) -> Puzzle {
-  for number in 1..=max_attempts {
-    var rng =
-      random.stream(recipe.seed, Recipe.usual(recipe.seed, recipe.level).first_stream() + number)
-    return attempt(recipe, edit rng) catch _ { continue }
-  }
-
-  panic("no puzzle was made")
+  make_on_streams(recipe, Recipe.usual(recipe.seed, recipe.level).first_stream())
 }

@@ -15,16 +15,12 @@ const easy = Recipe { seed: 1, size: 20, markers: 4, fog: 15, level: :easy }
 const medium = Recipe { seed: 1, size: 20, markers: 5, fog: 35, level: :medium }
 const hard = Recipe { seed: 1, size: 22, markers: 3, fog: 50, level: :hard }
 
-const recipes = [
-  Recipe { seed: 1, size: 12, markers: 1, fog: 60 },
-  Recipe { seed: 2, size: 14, markers: 5, fog: 0 },
-  Recipe { seed: 3, size: 18, markers: 8, fog: 45 },
-  Recipe { seed: 4, size: 24, markers: 26, fog: 30 },
-  usual,
-  easy,
-  medium,
-  hard,
-]
+const smallest = Recipe { seed: 1, size: 12, markers: 1, fog: 60 }
+const fogless = Recipe { seed: 2, size: 14, markers: 5, fog: 0 }
+const foggy = Recipe { seed: 3, size: 18, markers: 8, fog: 45 }
+const crowded = Recipe { seed: 4, size: 24, markers: 26, fog: 30 }
+
+const recipes = [smallest, fogless, foggy, crowded, usual, easy, medium, hard]
 
 fn both_sheets(recipe: Recipe) -> (Text, Text) {
   made = search.make(recipe) catch _ { panic("no puzzle was made") }
@@ -81,7 +77,9 @@ test "the key's counts and dots are its routes' crossings, and are odd for the l
   expect not is_dot_used.has(false)
 }
 
-// The fog or the markers leave little room for these keys' routes, on the usual options' streams.
+// The fog or the markers leave little room for these keys' routes, and few seeds are as hard. They
+// were found when every recipe used the usual options' streams. The program now grows other islands
+// for the last two, so the test makes them on those streams.
 const cramped = [
   Recipe { ..usual, seed: 176 },
   Recipe { ..usual, seed: 64, size: 12 },
@@ -112,7 +110,7 @@ test "the dots that a route touches add up to its count, and none covers another
 
 test "the drawn coast keeps its gaps" {
   set_time_limit(120s)
-  shore = closed_coast(both_sheets(each(recipes[0], recipes[1], usual)).1)
+  shore = closed_coast(both_sheets(each(smallest, fogless, usual)).1)
   var along: List<F64> = [0.0]
   for i in 1..shore.size { along.push(along[i - 1] + shore[i].distance(shore[i - 1])) }
 
@@ -126,7 +124,7 @@ test "the drawn coast keeps its gaps" {
 
 test "the puzzle has no answers in it, and nothing that's under the fog" {
   set_time_limit(120s)
-  (question, key) = both_sheets(each(recipes[2], usual))
+  (question, key) = both_sheets(each(foggy, usual))
   pins = reader.discs(question, "markers")
   expect pins.all(each => each.fill == pins[0].fill and each.radius == pins[0].radius)
   for giveaway in ["<polygon", "crossing", "routes", land_color, sea_color] {
@@ -189,7 +187,7 @@ test "a letter names the same marker on both maps and in both lists" {
 }
 
 test "the pen is wide enough to see, and a gap of 60 is four pens wide at least" {
-  (question, key) = both_sheets(recipes[0])
+  (question, key) = both_sheets(smallest)
   for sheet in [question, key] {
     shores = viewer.map_of(sheet).part("coast")
     expect not shores.is_empty()
@@ -291,7 +289,7 @@ test "the key's routes cross the shore squarely, and run under no other marker" 
 
 test "the usual page fits A4 and Letter, and the smallest map is enlarged to fill it" {
   set_time_limit(120s)
-  (recipe, channel) = each((recipes[0], 12.0), (usual, 5.0))
+  (recipe, channel) = each((smallest, 12.0), (usual, 5.0))
   (question, key) = both_sheets(recipe)
   for sheet in [question, key] {
     (width, height, frame) = reader.millimeters(sheet)
@@ -353,7 +351,7 @@ test "a page of any size asks for paper that holds all of it" {
 
 test "the frame, the ship and the markers are drawn at the sizes that were checked" {
   set_time_limit(120s)
-  recipe = each(recipes[0], usual)
+  recipe = each(smallest, usual)
   (question, key) = both_sheets(recipe)
   for picture in [viewer.map_of(question), viewer.map_of(key)] {
     expect picture.width == F64(growth.map_width(recipe.size))
@@ -405,7 +403,7 @@ test "no way to a marker crosses fewer shores than its level says" {
 }
 
 test "a lazy reader does find the shortcuts on a sheet with no level" {
-  key = both_sheets(recipes[1]).1
+  key = both_sheets(fogless).1
   expect cheat.fewest_shores(key) == reader.answers(key).map(answer => answer.count % 2)
 }
 
