@@ -2,16 +2,17 @@
 # Makes the largest puzzle that the options allow at each level, and reads the counts in its key. Run
 # this in an empty folder, with the built program's path in PROGRAM.
 set -eu
+. "$(dirname "$0")/../test/counts.sh"
 
 check() {
   "$PROGRAM" poster --seed 1 --level "$1" --size 200 --markers 26 --fog 60 > /dev/null
-  [ "$(grep -cE ">($2) crossings" "poster/key-1-$1.svg")" = 26 ]
+  has_counts_in_range "poster/key-1-$1.svg" "$1" 26
 }
 
-check easy '[2-7]' &
+check easy &
 easy=$!
-check medium '[2-9]|1[01]' &
+check medium &
 medium=$!
-check hard '[4-9]|1[0-5]'
+check hard
 wait "$easy"
 wait "$medium"
