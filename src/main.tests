@@ -238,10 +238,10 @@ test "--tally says how many markers the key has ashore, with a level or without"
     ("club --seed 5 --markers 26 --tally", "5", 12, "26 markers are"),
   )
 
-  (key, question) = paths(label)
+  (key, puzzle) = paths(label)
   with_tool(() => {
     expect run_command(command) == CommandResult { stdout: printed(label) }
-    expect reader.tally(saved(question)) == "Check your answers: {ashore} of the {rest} ashore."
+    expect reader.tally(saved(puzzle)) == "Check your answers: {ashore} of the {rest} ashore."
     expect reader.answers(saved(key)).count(answer => answer.is_ashore) == ashore
   })
 }
@@ -250,13 +250,13 @@ test "a run without --tally makes the same key, and the same puzzle less that li
   command = "club --seed 2 --size 12 --markers 5 --fog 10"
   with_tool(() => {
     expect run_command("{command} --tally") == CommandResult { stdout: printed("2") }
-    (key, question) = (saved("club/key-2.svg"), saved("club/puzzle-2.svg"))
-    expect reader.tally(question) == "Check your answers: 1 of the 5 markers is ashore."
+    (key, puzzle) = (saved("club/key-2.svg"), saved("club/puzzle-2.svg"))
+    expect reader.tally(puzzle) == "Check your answers: 1 of the 5 markers is ashore."
 
     expect run_command(command) == CommandResult { stdout: printed("2") }
     expect saved("club/key-2.svg") == key
     expect saved("club/puzzle-2.svg").lines()
-      == question.lines().filter(line => not line.contains("Check your answers"))
+      == puzzle.lines().filter(line => not line.contains("Check your answers"))
   })
 }
 
@@ -343,13 +343,13 @@ test "a level that can't be met is named, and nothing is saved or removed" with 
   )
 
   with_tool(() => {
-    (key, question) = paths("3-{level}")
-    plant_old(question)
+    (key, puzzle) = paths("3-{level}")
+    plant_old(puzzle)
 
     result = run_command("club --seed 3 --level {level} {options}")
     expect result.exit_code == 1 and result.stdout == ""
     expect result.stderr.contains("level {level}") and result.stderr.contains(to_try)
-    expect read_file(key) is none and is_old(question)
+    expect read_file(key) is none and is_old(puzzle)
   })
 }
 

@@ -210,10 +210,10 @@ test "whichever call to the disk fails, the message names just the old sheets th
         return
       }
 
-      (key, question) = paths("7")
-      if is_old(question) {
+      (key, puzzle) = paths("7")
+      if is_old(puzzle) {
         expect if names.has("key") { is_old(key) } else { read_file(key) is none }
-      } else if footer(question) is some(options) {
+      } else if footer(puzzle) is some(options) {
         expect footer(key) == options
       }
 

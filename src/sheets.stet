@@ -24,8 +24,9 @@ const at_sea_color = "#14569c"
 // fill the same page, since the words would shrink with it.
 const a4_map_width = 4040
 
-// This is given only what a reader may see, so it can't let an answer slip.
-fn question_sheet(
+// Draws the puzzle's sheet. This is given only what a reader may see, so it can't let an answer
+// slip.
+fn draw_visible_parts(
   recipe: Recipe,
   shores: [List<Point>],
   ship: Point,
@@ -76,7 +77,7 @@ pub fn puzzle_sheet(made: Puzzle, wants_tally: Bool = false) -> Text {
   claim (tally_line called) == (wants_tally and has_both_answers(made))
 
   spots = marker_spots(made)
-  question_sheet(
+  draw_visible_parts(
     made.recipe,
     stretches_in_sight(made.island.shore, made.puffs),
     made.island.ship,
@@ -175,7 +176,7 @@ pub fn key_sheet(made: Puzzle) -> Text {
 fn page(
   recipe: Recipe,
   name: Str,
-  advice: [Str; 2],
+  instructions: [Str; 2],
   map: Html,
   entries: [Html],
   footnote: Html = "",
@@ -196,8 +197,8 @@ fn page(
     <title>{title}</title>
     <rect width="1000" height="1300" fill="white"/>
     <text x="500" y="72" font-size="42">{title}</text>
-    <text x="500" y="110" font-size="17">{advice[0]}</text>
-    <text x="500" y="135" font-size="17">{advice[1]}</text>
+    <text x="500" y="110" font-size="17">{instructions[0]}</text>
+    <text x="500" y="135" font-size="17">{instructions[1]}</text>
     <svg x="30" y="155" width="940" height="940" viewBox="0 0 {width} {width}" stroke-linejoin="round" stroke-linecap="round">
     {map}
     </svg>
@@ -254,8 +255,18 @@ fn pin(index: Int, spot: Point, color: Str) -> Html {
     """
 }
 
-// One of `count` entries under the map, which fill up to four rows. Four have to move up to leave
-// room for a tally.
+// The entries under the map have four columns, or more if they'd take over four rows.
+const usual_columns = 4
+const max_rows = 4
+
+// These are down the page. With all four rows in use, they're closer, and move up for a tally.
+const first_row = 1126
+const row_spacing = 48
+const close_row_spacing = 37
+const lift_for_tally = 9
+const tally_baseline = 1260
+
+// One of `count` entries under the map.
 fn answer_entry(
   index: Int,
   count: Int,
@@ -264,12 +275,12 @@ fn answer_entry(
   second: Str,
   is_above_tally: Bool = false,
 ) -> Html {
-  columns = max(min(count, 4), count.ceil_div(4))
+  columns = max(min(count, usual_columns), count.ceil_div(max_rows))
   column_width = 940 / columns
   x = 30 + index % columns * column_width + column_width / 2 - 40
-  has_four_rows = count > 12
-  top = if has_four_rows and is_above_tally { 1117 } else { 1126 }
-  y = top + index / columns * if has_four_rows { 37 } else { 48 }
+  uses_all_rows = count.ceil_div(columns) == max_rows
+  top = if uses_all_rows and is_above_tally { first_row - lift_for_tally } else { first_row }
+  y = top + index / columns * if uses_all_rows { close_row_spacing } else { row_spacing }
   """
     <g transform="translate({x} {y})"><g transform="scale(0.3)">{pin(index, Point { x: 0, y: 0 }, color)}</g><g font-size="14" text-anchor="start"><text x="19" y="-3">{first}</text><text x="19" y="13">{second}</text></g></g>
 
@@ -280,7 +291,7 @@ fn tally_line(ashore: Int, count: Int) -> Html {
   verb = if ashore == 1 { "is" } else { "are" }
   """
 
-    <text id="tally" x="500" y="1260" font-size="14">Check your answers: {ashore} of the {count} markers {verb} ashore.</text>
+    <text id="tally" x="500" y="{tally_baseline}" font-size="14">Check your answers: {ashore} of the {count} markers {verb} ashore.</text>
     """
 }
 

@@ -35,25 +35,25 @@ fn closed_coast(key: Str) -> List<Spot> {
 test "a reader who stays out of the fog decides every marker, and agrees with the key" {
   set_time_limit(120s)
   recipe = each(recipes[..] + [poster])
-  (question, key) = both_sheets(recipe)
+  (puzzle, key) = both_sheets(recipe)
   answers = reader.answers(key)
   expect answers.map(answer => answer.letter).join("")
     == "ABCDEFGHIJKLMNOPQRSTUVWXYZ"[..recipe.markers]
-  expect reader.solve(question) == answers.map(answer => some(answer.is_ashore))
+  expect reader.solve(puzzle) == answers.map(answer => some(answer.is_ashore))
 }
 
 test "the key's counts and dots are its routes' crossings, and are odd for the land that it colors" {
   set_time_limit(120s)
-  (question, key) = both_sheets(each(recipes))
+  (puzzle, key) = both_sheets(each(recipes))
   shore = closed_coast(key)
   dots = reader.discs(key, "crossings")
   routes = reader.lines(key, "routes")
-  pins = reader.discs(question, "markers")
+  pins = reader.discs(puzzle, "markers")
   var is_dot_used = List.filled(dots.size, false)
 
   for i, answer in reader.answers(key) {
     route = routes[i]
-    expect route.first() == reader.ship(question) and route.last() == pins[i].center
+    expect route.first() == reader.ship(puzzle) and route.last() == pins[i].center
     expect reader.discs(key, "markers")[i].center == pins[i].center
 
     var count = 0
@@ -124,16 +124,16 @@ test "the drawn coast keeps its gaps" {
 
 test "the puzzle has no answers in it, and nothing that's under the fog" {
   set_time_limit(120s)
-  (question, key) = both_sheets(each(foggy, usual))
-  pins = reader.discs(question, "markers")
+  (puzzle, key) = both_sheets(each(foggy, usual))
+  pins = reader.discs(puzzle, "markers")
   expect pins.all(each => each.fill == pins[0].fill and each.radius == pins[0].radius)
   for giveaway in ["<polygon", "crossing", "routes", land_color, sea_color] {
-    expect not question.contains(giveaway)
+    expect not puzzle.contains(giveaway)
   }
 
-  puffs = reader.discs(question, "fog")
+  puffs = reader.discs(puzzle, "fog")
   expect puffs == reader.discs(key, "fog")
-  for line in reader.lines(question, "coast") {
+  for line in reader.lines(puzzle, "coast") {
     for i in 1..line.size {
       expect line[i - 1..=i].any(
         spot => puffs.all(puff => spot.distance(puff.center) >= puff.radius)
@@ -168,13 +168,13 @@ test "the key paints the land like sand and the sea blue, even through the fog" 
 test "a letter names the same marker on both maps and in both lists" {
   set_time_limit(120s)
   recipe = each(recipes)
-  (question, key) = both_sheets(recipe)
-  (asked, answered) = (viewer.map_of(question).pins(), viewer.map_of(key).pins())
+  (puzzle, key) = both_sheets(recipe)
+  (asked, answered) = (viewer.map_of(puzzle).pins(), viewer.map_of(key).pins())
   answers = reader.answers(key)
   letters = "ABCDEFGHIJKLMNOPQRSTUVWXYZ"[..recipe.markers]
   expect asked.map(pin => pin.letter).join("") == letters
   expect asked.map(pin => pin.center.y).is_sorted()
-  expect reader.entries(question).map(entry => entry.join(", "))
+  expect reader.entries(puzzle).map(entry => entry.join(", "))
     == asked.map(pin => "{pin.letter}, ☐ ashore, ☐ at sea")
 
   expect answered.map(pin => (pin.letter, pin.center)) == asked.map(pin => (pin.letter, pin.center))
@@ -187,8 +187,8 @@ test "a letter names the same marker on both maps and in both lists" {
 }
 
 test "the pen is wide enough to see, and a gap of 60 is four pens wide at least" {
-  (question, key) = both_sheets(smallest)
-  for sheet in [question, key] {
+  (puzzle, key) = both_sheets(smallest)
+  for sheet in [puzzle, key] {
     shores = viewer.map_of(sheet).part("coast")
     expect not shores.is_empty()
     for shore in shores { expect 6.0 <= shore.number("stroke-width") <= 15.0 }
@@ -197,8 +197,8 @@ test "the pen is wide enough to see, and a gap of 60 is four pens wide at least"
 
 test "what a reader has to count shows plainly, and the puzzle's fog hides the rest" {
   set_time_limit(120s)
-  (question, key) = both_sheets(each(recipes))
-  (asked, answered) = (viewer.map_of(question), viewer.map_of(key))
+  (puzzle, key) = both_sheets(each(recipes))
+  (asked, answered) = (viewer.map_of(puzzle), viewer.map_of(key))
   for dot in reader.discs(key, "crossings") {
     shore = asked.paint_at(dot.center)
     expect shore.part == "coast" and shore.brightness() < 80.0
@@ -206,7 +206,7 @@ test "what a reader has to count shows plainly, and the puzzle's fog hides the r
   }
 
   // Land and sea look alike on the puzzle.
-  paper = asked.paint_at(reader.ship(question))
+  paper = asked.paint_at(reader.ship(puzzle))
   expect paper.brightness() > 240.0
   for route in reader.lines(key, "routes") {
     expect route[1..route.size - 1].all(corner => asked.paint_at(corner) == paper)
@@ -217,7 +217,7 @@ test "what a reader has to count shows plainly, and the puzzle's fog hides the r
     expect [asked, answered].all(picture => picture.paint_at(pin.center).part == "markers")
   }
 
-  for line in reader.lines(question, "coast") {
+  for line in reader.lines(puzzle, "coast") {
     for end in [line[0], line[line.size - 1]] {
       if end == closed_coast(key)[0] { continue }
       expect 160.0 < asked.paint_at(end).brightness() < paper.brightness() - 10.0
@@ -228,8 +228,8 @@ test "what a reader has to count shows plainly, and the puzzle's fog hides the r
 test "the puzzle draws just the steps that aren't under the fog, which hides what was asked for" {
   set_time_limit(120s)
   recipe = each(recipes)
-  (question, key) = both_sheets(recipe)
-  (shore, puffs) = (closed_coast(key), reader.discs(question, "fog"))
+  (puzzle, key) = both_sheets(recipe)
+  (shore, puffs) = (closed_coast(key), reader.discs(puzzle, "fog"))
   is_hidden = shore.map(spot => puffs.any(puff => spot.distance(puff.center) < puff.radius))
 
   var in_sight = List<(Spot, Spot)>(), drawn = List<(Spot, Spot)>()
@@ -237,7 +237,7 @@ test "the puzzle draws just the steps that aren't under the fog, which hides wha
     if not (is_hidden[i - 1] and is_hidden[i]) { in_sight.push((shore[i - 1], shore[i])) }
   }
 
-  for line in reader.lines(question, "coast") {
+  for line in reader.lines(puzzle, "coast") {
     for i in 1..line.size { drawn.push((line[i - 1], line[i])) }
   }
 
@@ -290,8 +290,8 @@ test "the key's routes cross the shore squarely, and run under no other marker" 
 test "the usual page fits A4 and Letter, and the smallest map is enlarged to fill it" {
   set_time_limit(120s)
   (recipe, channel) = each((smallest, 12.0), (usual, 5.0))
-  (question, key) = both_sheets(recipe)
-  for sheet in [question, key] {
+  (puzzle, key) = both_sheets(recipe)
+  for sheet in [puzzle, key] {
     (width, height, frame) = reader.millimeters(sheet)
     expect (100.0 * frame / viewer.map_of(sheet).width - channel).abs() < 0.25
     expect width <= 210.0 and height <= 279.4
@@ -308,7 +308,7 @@ fn is_as_readable(sheet: Str, usual_sheet: Str) -> Bool {
 // A puzzle's sheet with all of its words and no island, which is quick to make at any size.
 fn bare_sheet(size: growth.MapSize, markers: Size = 1, tally: Int? = none) -> Text {
   spot = Point { x: 500, y: 500 }
-  question_sheet(Recipe { ..usual, size }, [], spot, [], List.filled(markers, spot), tally)
+  draw_visible_parts(Recipe { ..usual, size }, [], spot, [], List.filled(markers, spot), tally)
 }
 
 test "at any size, no word or letter is smaller than on the usual sheet" {
@@ -329,9 +329,9 @@ test "below size 36 the channels are widened, and from there up the page is" {
 
 test "the smallest puzzle and its key are as readable as the usual ones" {
   set_time_limit(120s)
-  (question, key) = both_sheets(Recipe { ..usual, size: 12 })
-  (usual_question, usual_key) = both_sheets(usual)
-  expect is_as_readable(question, usual_question) and is_as_readable(key, usual_key)
+  (puzzle, key) = both_sheets(Recipe { ..usual, size: 12 })
+  (usual_puzzle, usual_key) = both_sheets(usual)
+  expect is_as_readable(puzzle, usual_puzzle) and is_as_readable(key, usual_key)
 }
 
 fn prints_whole(sheet: Str) -> Bool {
@@ -341,8 +341,8 @@ fn prints_whole(sheet: Str) -> Bool {
 
 test "a poster and its key print whole from a browser" {
   set_time_limit(120s)
-  (question, key) = both_sheets(Recipe { seed: 1, size: 60, markers: 1, fog: 0 })
-  expect prints_whole(question) and prints_whole(key)
+  (puzzle, key) = both_sheets(Recipe { seed: 1, size: 60, markers: 1, fog: 0 })
+  expect prints_whole(puzzle) and prints_whole(key)
 }
 
 test "a page of any size asks for paper that holds all of it" {
@@ -352,8 +352,8 @@ test "a page of any size asks for paper that holds all of it" {
 test "the frame, the ship and the markers are drawn at the sizes that were checked" {
   set_time_limit(120s)
   recipe = each(smallest, usual)
-  (question, key) = both_sheets(recipe)
-  for picture in [viewer.map_of(question), viewer.map_of(key)] {
+  (puzzle, key) = both_sheets(recipe)
+  for picture in [viewer.map_of(puzzle), viewer.map_of(key)] {
     expect picture.width == F64(growth.map_width(recipe.size))
     expect 0.9 < picture.ship_reach() / F64(ship_radius_for(recipe.size)) <= 1.0
     expect picture.pins().all(pin => 30.0 <= pin.radius <= 40.0)
@@ -371,8 +371,8 @@ test "a seed and its options go on making the same map, routes and answers" {
     (hard, "d21f72fa780e341d"),
   )
 
-  (question, key) = both_sheets(recipe)
-  drawn = [question, key].map(sheet => sheet.cut_text("</style>").1 else panic("no style")).join("")
+  (puzzle, key) = both_sheets(recipe)
+  drawn = [puzzle, key].map(sheet => sheet.cut_text("</style>").1 else panic("no style")).join("")
   expect codec.hex(sha256.sha256(drawn)[..8]) == digest
 }
 
@@ -410,9 +410,9 @@ test "a lazy reader does find the shortcuts on a sheet with no level" {
 test "at hard no straight line from a marker is clear of the fog, though at easy they are" {
   set_time_limit(120s)
   recipe = each(easy, hard, Recipe { ..hard, seed: 2, size: 36, markers: 6 })
-  question = both_sheets(recipe).0
-  for pin in reader.discs(question, "markers") {
-    expect cheat.has_clear_line(question, pin.center) == (recipe == easy)
+  puzzle = both_sheets(recipe).0
+  for pin in reader.discs(puzzle, "markers") {
+    expect cheat.has_clear_line(puzzle, pin.center) == (recipe == easy)
   }
 }
 
