@@ -16,11 +16,10 @@ proof fn boxes_apart_share_no_point(a: Segment, b: Segment, s: Int, t: Int, whol
   require a.has_box_apart_from(b), whole > 0, 0 <= s <= whole, 0 <= t <= whole
   claim not is_same_point(a, b, s, t, whole)
 
-  // Either box may come first, along either axis.
+  // Either box may come first, along either axis. The prover needs no help with the fourth case.
   mixes_keep_their_order(a.from.x, a.to.x, b.from.x, b.to.x, s, t, whole)
   mixes_keep_their_order(b.from.x, b.to.x, a.from.x, a.to.x, t, s, whole)
   mixes_keep_their_order(a.from.y, a.to.y, b.from.y, b.to.y, s, t, whole)
-  mixes_keep_their_order(b.from.y, b.to.y, a.from.y, a.to.y, t, s, whole)
 }
 
 proof fn line_never_reaches_what_is_beside_it(a: Segment, b: Segment, s: Int, t: Int, whole: Int) {

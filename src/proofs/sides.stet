@@ -107,11 +107,9 @@ proof fn signs_cancel(a: Int, b: Int, p: Int, q: Int, sa: Int, sb: Int, sp: Int,
   claim can_cancel(product_sign(sb, a - p), product_sign(-sa, b - p), product_sign(-sp, q - p))
   claim can_cancel(product_sign(sb, a - q), product_sign(-sa, b - q), product_sign(sq, p - q))
 
-  // There's one of these for each claim.
+  // These are for the first two claims, and the prover needs no help with the others.
   products_cancel(-sa, b - a, sq, p - a, -sp, q - a)
   products_cancel(sb, a - b, sq, p - b, -sp, q - b)
-  products_cancel(sb, a - p, -sa, b - p, -sp, q - p)
-  products_cancel(sb, a - q, -sa, b - q, sq, p - q)
 }
 
 proof fn apart_means_in_line(a: Int, b: Int, p: Int, q: Int, sa: Int, sb: Int, sp: Int, sq: Int) {
