@@ -1,16 +1,30 @@
 # Ashore or at Sea
 
-Makes puzzles for a math club. Each has one enormously winding coastline, partly hidden by fog, and
-asks which of its lettered markers are on land. A reader starts at the ship, finds a way through the
-fog, and counts the shores on the way: an odd count ends ashore. The key colors the land, and draws a
-counting route to each marker.
+This program makes puzzles for a math club. Each has one enormously winding coastline, partly hidden by
+fog, and asks which of its lettered markers are on land. A reader starts at the ship, finds a way
+through the fog, and counts the shores on the way: an odd count ends ashore. Each puzzle comes with a
+key, which colors the land and draws a counting route to each marker.
+
+## Making and printing a puzzle
+In this folder, build the program, and then run it with the name of a folder for the sheets:
 
     stet release -o out/ashore
     out/ashore club --seed 7
 
-That saves `club/puzzle-7.svg` and `club/key-7.svg`, which fit A4 or Letter paper. Once both are
-saved, it prints their paths, the key's first. Open them in a browser to print them.
+That takes under a second once it's built. It saves the key and the puzzle, and prints their paths:
 
+    club/key-7.svg
+    club/puzzle-7.svg
+
+Open each file in a browser, and print it from there. Hand out the puzzle, and keep the key. The page
+is 210 by 273 mm, which fits A4 or Letter paper. Both sheets show the seed and the options, so you can
+make them again.
+
+For another puzzle, give another seed, or leave `--seed` out. A run with `--seed` replaces that seed's
+files. Without it, a run draws a seed for which the folder has neither a key nor a puzzle, even while
+other runs are saving there.
+
+## Options
 | Option | Range | Default | |
 |-|-|-|-|
 | `--seed` | 0 or more | random | The same seed and options make the same puzzle |
@@ -21,30 +35,17 @@ saved, it prints their paths, the key's first. Open them in a browser to print t
 | `--tally` | (no value) | off | Says on the puzzle how many markers are ashore |
 
 Markers stop at 26 because they're lettered, fog at 60% because the routes need the rest, and the size
-at 200, which is a poster over a meter wide. Both sheets print the seed and the options.
+at 200, which is a poster over a meter wide. These two commands make a warm-up and a smaller poster:
 
     out/ashore warm-up --size 20 --markers 4 --fog 0
     out/ashore poster --size 80 --markers 20 --fog 50
 
-A run with `--seed` replaces that seed's files. Without it, a run draws a seed for which the folder has
-neither a key nor a puzzle, even while other runs are saving there.
+Up to size 36 the page stays the same, and a smaller island is enlarged to fill its frame. From there
+up a channel is about 5 mm wide, so a larger island gets a larger page. To print a poster at its true
+size, save it from the browser as a PDF. On smaller paper it's shrunk to fit, gaps and all.
 
 A seed grows an unrelated island for each level, size, number of markers and fog, so a warm-up's key is
-no help with the main puzzle. Earlier versions grew one island for several. Where size, markers and fog
-all have their defaults, for a level or for none, typed or not, the sheets are what they always were.
-**Any other sheet from an earlier version has changed, along with its tally, and its key can't be made
-again,** so keep that key. Running its seed again in the same folder replaces it.
-
-A full disk, a limit on a file's size, or a link or folder with the key's name leaves both old sheets
-as they were, and no other file. If some other failure costs an old sheet, the message says which.
-
-Up to size 36 the page is 210 by 273 mm, and a smaller island is enlarged to fill its frame. From
-there up a channel is about 5 mm wide, so a larger island gets a larger page. To print a poster at its
-true size, save it from the browser as a PDF. On smaller paper it's shrunk to fit, gaps and all.
-
-The default takes under a second, and the largest about half a minute. The exit code is 1 if the
-markers, the fog or the routes don't fit, 2 for a wrong option, and 3 if a file can't be saved. If the
-folder, or a name on the way to it, is a plain file, that's reported as soon as the options are read.
+no help with the main puzzle.
 
 ## Levels
 Without a level, a marker may be at the end of an open channel, or 45 shores along the key's route.
@@ -67,13 +68,6 @@ fog. The last three columns are defaults, which `--size`, `--markers` and `--fog
 The files are `key-SEED-LEVEL.svg` and `puzzle-SEED-LEVEL.svg`, and both show the level. A run only
 touches its own two names, so one folder can hold every group's sheets.
 
-At a level's defaults a puzzle takes a second or two. If no puzzle that meets the level is found, the
-run exits with 1, says what to change, and saves and removes nothing. Medium and hard can't be met
-with `--fog 0`, and with the usual size and markers, hard needs about `--fog 40`. Giving up takes about half a
-minute at the usual size, and a poster of size 200 can take several minutes even when it's made.
-Refusing one can take much longer, and nothing is printed meanwhile:
-`--seed 1 --level hard --size 200 --markers 26 --fog 20` took 18 minutes on a busy machine.
-
 ## Letting readers check their answers
 One missed shore flips an answer. With `--tally`, the puzzle has one more line below the answer boxes,
 so that a reader whose total is different knows to count again, without seeing the key:
@@ -91,7 +85,37 @@ is saved without the line, and the run says so on standard error, and still exit
 one sheet in 8 with four markers, as at easy, one in 128 with eight, and every sheet with one marker.
 Try more markers, or another seed if you have at least two.
 
-## Markers near the rim can be guessed
+## Limits and warnings
+### Some options can't be met
+If the markers, the fog or the routes don't fit, or no puzzle that meets the level is found, the run is
+refused. It says what to change, saves and removes nothing, and exits with 1. Medium and hard can't be
+met with `--fog 0`, and with the usual size and markers, hard needs about `--fog 40`. A wrong option
+exits with 2.
+
+### A poster can take a long time
+With no level, the largest puzzle takes about half a minute. At a level's defaults a puzzle takes a
+second or two, and giving up on a level takes about half a minute at the usual size. At a level, a
+poster of size 200 can take several minutes to make, and much longer to refuse. The program prints
+nothing while it works. Refusing `--seed 1 --level hard --size 200 --markers 26 --fog 20` took
+18 minutes on a busy machine.
+
+### A save can fail
+If a file can't be saved, the run exits with 3. If the folder, or a name on the way to it, is a plain
+file, that's reported as soon as the options are read. A full disk, a limit on a file's size, or a link
+or folder with the key's name leaves both old sheets as they were, and no other file. If some other
+failure costs an old sheet, the message says which.
+
+### Some keys from earlier versions can't be made again
+Earlier versions grew one island for several sets of options. Where size, markers and fog all have
+their defaults, for a level or for none, typed or not, the sheets are what they always were.
+**Any other sheet from an earlier version has changed, along with its tally, and its key can't be made
+again,** so keep that key. Running its seed again in the same folder replaces it.
+
+### The puzzle is meant for paper
+Anyone who has the program can make the key from the printed seed, and the order of the points in the
+puzzle's file shows which side of each shore is land.
+
+### Markers near the rim can be guessed
 A puzzle isn't meant to give its answers away, but that rule has a limit. The outermost spots that are
 deep enough for a marker are nearly all on one side, so a reader who knows which can guess those
 without counting. Over seeds 0 to 199, these were the markers more than 70 mm from the map's middle:
@@ -108,7 +132,13 @@ without counting. Over seeds 0 to 199, these were the markers more than 70 mm fr
 It begins further in. Beyond 60 mm, 259 of 363 were ashore with the defaults and 130 of 146 at easy,
 and 157 of 168 were at sea with `--size 12 --markers 4`.
 
-## How sure it is
+### With no level, the fog can have a slit
+The puzzle leaves out each step of the coast that has both ends under the fog. With no level, such a
+step can lie across a slit in the fog, and a reader who slipped through it would miss a shore. A slit
+is at most 16 wide, of which the fog's outline covers 12, so what could show is narrower than the pen,
+which is 13 wide. None showed on 300 sheets. The levels leave no such slit.
+
+## What's proved, and what's only tested
 The proofs are about a puzzle as the program works it out. Reading the options that you type, and
 drawing the puzzle as SVG, are only tested. The proofs also say nothing of a run that panics or never
 ends.
@@ -116,7 +146,7 @@ ends.
 Distances are in map units, of which 100 are about 5 mm, or more below size 36. The shore is drawn
 13 wide. Land is what's inside the coast, by the even-odd rule.
 
-**Proved:**
+### Proved
 - A route's count is the number of times that it crosses the coast. It's odd exactly when the route's
   two ends are on opposite sides.
 - A marker's answer is "ashore" exactly when it's on land, which is exactly when its count is odd.
@@ -129,7 +159,7 @@ Distances are in map units, of which 100 are about 5 mm, or more below size 36. 
 - The puzzle's sheet is drawn without the routes or the answers, apart from a tally's total. It depends
   only on that total, the options, the ship, the fog, the markers' spots and the stretches of coast
   that are in sight. Picking out those stretches is only tested. The printed seed and the puzzle's
-  file can still give the answers away, as the end of this page says.
+  file can still give the answers away, as the limits above say.
 - A puzzle has a tally exactly when `--tally` was given and there are markers on both sides, so it
   never says all or none. Its total is the number of markers that are ashore.
 - With one seed, runs that differ in level, size, markers or fog are given different streams of random
@@ -139,8 +169,9 @@ Distances are in map units, of which 100 are about 5 mm, or more below size 36. 
 - The sheets' paths aren't printed until both are saved.
 - A run with no `--seed` never replaces or removes a file.
 
-**Checked on every run,** in exact arithmetic, before anything is saved. It's proved that no puzzle
-skips these checks, and that what passes them has these properties:
+### Checked on every run
+Each puzzle is checked in exact arithmetic before anything is saved. It's proved that no puzzle skips
+these checks, and that what passes them has these properties:
 - The coast is one closed curve, made of steps up to 16 long. No two steps share a point unless one
   follows the other, and then it turns by 45 degrees at most.
 - Two of the coast's points that are more than ten steps apart along the shore are at least 60 apart.
@@ -160,45 +191,24 @@ skips these checks, and that what passes them has these properties:
 - At hard, every straight line from a marker to the frame, or to a square around the ship's picture,
   runs into the fog.
 
-**Only tested:**
-- That a puzzle is found at all, and that the fog doesn't hide much more than was asked for.
-- That markers are on land about half the time, on finished puzzles that are crowded or very foggy
-  too. That's over all of a puzzle's markers, and those near the rim can be guessed, as above.
-- That at a level's defaults, seeds 0 to 199 each make a puzzle within five seconds, with each letter
-  ashore 35% to 65% of the time, and that the largest size can be made at each level. Those scripts
-  are in `slow/`, and are run by hand.
-- That a level's island differs from the others', that its fog lies over the coast, and that no step
-  that its puzzle leaves out lies across a gap in the fog. Test readers also look for short ways and
-  clear lines on the finished sheets.
-- That markers are spread out and lettered from the top down, that routes cross the shore squarely
-  and miss the other markers, and that the key's dots are where its routes meet the shore.
-- The sheets' text, at sizes from 12 up to the default. A test reader that sees only the puzzle walks
-  around the fog and has to reach the key's answers, which it also does at size 80. The puzzle draws
-  all of the coast that's in sight, and no step that has both ends under the fog. At size 200, only
-  the key's list of answers is read.
-- How the sheets look, by a small model of an SVG viewer and not a real one: the colors of land and
-  sea, the letters, the pen's width, the order of layers, and the size of the ship and the page.
-- That a tally's line is centered, large enough and clear of its neighbors with 2 to 26 markers, and
-  that `--tally` leaves the key and the rest of the puzzle as they were, apart from moving four rows of
-  boxes up.
-- That no message suggests an option outside its range.
-- That a key has the right color at about half of the markers of a puzzle that differs in one option.
-- That a few sample seeds go on making the same puzzles and keys. With the defaults, at each level and
-  with none, they're those of earlier versions.
-- That no word or letter is smaller than on the default sheet.
-- That each sheet asks a browser for paper of its own size. Printing was only tried by hand, to PDF in
-  Chromium.
-- That the sheets are saved under the paths that are printed, and that a run with no `--seed` finds a
-  free seed, alone or beside other runs.
-- That a failing disk, a kill, a power cut or two runs at once never leave a puzzle without its own
-  key.
-- That a save with too little room, or with the key's name blocked, changes nothing, and that any other
-  failure names the old sheets that it lost.
-
-The puzzle is meant for paper. Anyone who has the program can make the key from the printed seed, and
-the order of the points in the puzzle's file shows which side of each shore is land.
-
-With no level, a step of the coast that the puzzle leaves out can lie across a slit in the fog, and a
-reader who slipped through it would miss a shore. Such a slit is at most 16 wide, of which the fog's
-outline covers 12, so what could show is narrower than the pen. None showed on 300 sheets. The levels
-leave no such slit.
+### Only tested
+- **Finding a puzzle.** It's only tested that one is found at all, and that sample seeds go on making
+  the same sheets. Scripts in `slow/`, which are run by hand, make the largest size at each level, and
+  check that at a level's defaults, seeds 0 to 199 each take under five seconds.
+- **Fairness.** Markers are on land about half the time, even on crowded or very foggy maps, though
+  those near the rim can be guessed. At a level's defaults, each letter is ashore 35% to 65% of the
+  time. A key has the right color at about half of the markers of a puzzle that differs in one option.
+- **A tidy map.** Markers are spread out and lettered from the top down. Routes cross the shore
+  squarely, miss the other markers and have a dot at each crossing. The fog doesn't hide much more than
+  was asked for, and at a level it lies over the coast and leaves no slit.
+- **What the sheets say.** A test reader that sees only the puzzle has to reach the key's answers, and
+  others look for short ways and clear lines. The puzzle draws just the coast that's in sight. Sheets
+  are read at sizes from 12 up to the default, and one is solved at size 80. At size 200, only the
+  key's list of answers and the tally are read.
+- **How the sheets look.** The colors, the lettering, the layers, the tally's place and the page's size
+  are tested with a small model of an SVG viewer, and not a real one. Printing was only tried by hand,
+  to PDF in Chromium.
+- **Saving and messages.** The sheets are saved under the paths that are printed, and a run with no
+  `--seed` finds a free seed. A failing disk, a kill, a power cut or two runs at once never leave a
+  puzzle without its own key, and a failed save names any old sheet that it lost. No message suggests
+  an option outside its range.
