@@ -37,7 +37,7 @@ const closing_in: List<Reach> = [8, 7, 6, 5, 4, 3, 2].map(steps => Reach.within(
 // This is more than any path is long, so a search that charges it finds the fewest crossings.
 const prohibitive_toll = 10_000_000
 
-// The search reads these, and never asks whether there's a level.
+// The steps of the search read these, so that none has to ask whether there's a level.
 pub data Tactics {
   reaches: List<Reach>,     // An island gets one set of markers for each.
   tosses_by_letter: Bool,   // No letter may lean to one side.

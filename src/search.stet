@@ -69,8 +69,11 @@ fn make_on_streams(recipe: Recipe, first_stream: Int) -> Puzzle {
   fail Refusal { problem: furthest, recipe }
 }
 
-// The island is all one piece and so is the sea, so only fog can force a second crossing.
-fn lacks_fog(recipe: Recipe) -> Bool { recipe.fog == 0 and recipe.tactics().fewest >= 2 }
+// The island is all one piece and so is the sea, so only fog can force a second crossing. This is
+// part of a claim, so it goes by what the level promises, and not by its tactics.
+fn lacks_fog(recipe: Recipe) -> Bool {
+  recipe.fog == 0 and recipe.level is some(level) and level.fewest >= 2
+}
 
 fn attempt(recipe: Recipe, edit rng: random.Rng) -> Puzzle {
   claim if succeeds { follows(result, recipe) and has_deep_markers(result) }
