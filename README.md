@@ -135,8 +135,9 @@ and 157 of 168 were at sea with `--size 12 --markers 4`.
 ### With no level, the fog can have a slit
 The puzzle leaves out each step of the coast that has both ends under the fog. With no level, such a
 step can lie across a slit in the fog, and a reader who slipped through it would miss a shore. A slit
-is at most 16 wide, of which the fog's outline covers 12, so what could show is narrower than the pen,
-which is 13 wide. None showed on 300 sheets. The levels leave no such slit.
+is at most 16 map units wide, which is under a millimeter on the usual page. The fog's outline covers
+12 of those, so what could show is narrower than the pen. None showed on 300 sheets. The levels leave
+no such slit.
 
 ## What's proved, and what's only tested
 The proofs are about a puzzle as the program works it out. Reading the options that you type, and
